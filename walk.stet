@@ -1,0 +1,60 @@
+// Steers the walkers by frontier sampling (Ribeiro and Towsley, 2010). Each step picks one link,
+// with equal chances, from all the links of the nodes that the walkers stand on. In the long run,
+// a node is then visited in proportion to its link count.
+import ./chart { Chart }
+import ./lottery { Lottery }
+
+pub type Walk {
+  // For each walker, the place where it started and then the place where each step left it.
+  pub readonly trails: List<List<Int>>,
+  pub readonly steps: Int,
+
+  // A walker holds a ticket for each link of the node that it stands on.
+  lottery: Lottery,
+}
+
+// A step that a walker is about to try. Its target may not have been looked up yet.
+pub data Move<Node: Key + Copy + Owned> { walker: Int, target: Node }
+
+pub fn Walk.new(walkers: Size) -> Walk {
+  Walk { trails: List.filled(walkers, List<Int>()), steps: 0, lottery: Lottery.new(walkers) }
+}
+
+// Puts a walker on a node.
+pub fn Walk.visit<Node: Key + Copy + Owned>(
+  edit self,
+  chart: Chart<Node>,
+  walker: Int,
+  place: Int,
+) {
+  @trails[walker].push(place)
+  @lottery.set(walker, chart.link_count(place))
+}
+
+// How many moves there are to choose from.
+pub fn Walk.choices(self) -> Int { @lottery.total }
+
+pub fn Walk.move<Node: Key + Copy + Owned>(self, chart: Chart<Node>, choice: Int) -> Move<Node> {
+  require 0 <= choice < @choices()
+
+  winner = @lottery.winner(choice)
+  neighbors = chart.listings.value_at(@place_of(winner.holder)).neighbors
+  Move { walker: winner.holder, target: neighbors.key_at(winner.offset) }
+}
+
+// Moves a walker to the neighbor at `target`, unless the link runs only one way. The walker then
+// visits its own node again, which keeps that node's visits in proportion to its link count.
+pub fn Walk.step<Node: Key + Copy + Owned>(
+  edit self,
+  chart: Chart<Node>,
+  walker: Int,
+  target: Int,
+) {
+  here = @place_of(walker)
+  @visit(chart, walker, if chart.lists(target, here) { target } else { here })
+  @steps += 1
+}
+
+fn Walk.place_of(self, walker: Int) -> Int {
+  @trails[walker].last() else panic("a walker is put on its start before it moves")
+}

@@ -1,0 +1,49 @@
+// A triangle of 0, 1 and 2, with 3 hanging from 2. The links from 0 and 3 to 4 run one way.
+fn kite() -> Chart<Int> {
+  links: List<List<Int>> = [[1, 2, 4], [0, 2], [0, 1, 3], [2, 4], []]
+  var chart = Chart<Int>.new()
+  for node, neighbors in links { _ = chart.add(node, neighbors, []) }
+  chart
+}
+
+fn walk_from(chart: Chart<Int>, places: [Int]) -> Walk {
+  var walk = Walk.new(places.size)
+  for walker, place in places { walk.visit(chart, walker, place) }
+  walk
+}
+
+test "every link of every walker's node is one choice" {
+  chart = kite()
+  walk = walk_from(chart, [1, 4, 2])
+  moves = List.filled_by(walk.choices(), choice => walk.move(chart, choice))
+  expect moves.map(move => (move.walker, move.target)) == [(0, 0), (0, 2), (2, 0), (2, 1), (2, 3)]
+}
+
+test "a walker crosses a two-way link, and stays put at a one-way link" {
+  chart = kite()
+  var walk = walk_from(chart, [2])
+  walk.step(chart, 0, 3)
+  walk.step(chart, 0, 4)
+  expect walk.trails[0] == [2, 3, 3] and walk.steps == 2
+}
+
+// If each arrangement of walkers has as many ways in as ways out, then the walk's long-run share of
+// it is proportional to its choices. The estimates' weights rest on that.
+test "each arrangement of two walkers is entered in as many ways as it is left" {
+  chart = kite()
+  var ways_in = Map<(Int, Int), Int>(), ways_out = Map<(Int, Int), Int>()
+  for first in 0..4 {
+    for second in 0..4 {
+      before = walk_from(chart, [first, second])
+      ways_out[(first, second)] = chart.link_count(first) + chart.link_count(second)
+      for choice in 0..before.choices() {
+        var after = copy before
+        move = after.move(chart, choice)
+        after.step(chart, move.walker, move.target)
+        ways_in.increment((after.place_of(0), after.place_of(1)))
+      }
+    }
+  }
+
+  expect ways_in == ways_out
+}
