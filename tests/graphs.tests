@@ -1,0 +1,58 @@
+// Graphs whose truth is known, and a caller that surveys them.
+import graphwalk { Options, Survey }
+import random
+
+// Its nodes are the positions in `links`.
+pub data Graph { links: List<List<Int>> }
+
+pub fn Graph.new(size: Size) -> Graph { Graph { links: List.filled(size, List<Int>()) } }
+
+pub fn Graph.join(edit self, a: Int, b: Int) {
+  @links[a].push(b)
+  @links[b].push(a)
+}
+
+pub fn path(size: Size) -> Graph {
+  var graph = Graph.new(size)
+  for node in 1..size { graph.join(node - 1, node) }
+  graph
+}
+
+// Each new node links to three older ones, in proportion to their link counts, which makes hubs.
+pub fn with_hubs(size: Size, seed: Int) -> Graph {
+  var graph = Graph.new(size), rng = random.new(seed), ends: List<Int> = [0]
+  for node in 1..size {
+    for other in Set.of(List.filled_by(3, _ => ends[rng.below(ends.size)])) {
+      graph.join(node, other)
+      ends.extend([node, other])
+    }
+  }
+
+  graph
+}
+
+pub type SmallNode = Int where 0 <= it < 7
+
+// A tangle has one-way links, repeated links, links from a node to itself and nodes with no links.
+pub data Strand { from: SmallNode, to: SmallNode, is_two_way: Bool }
+
+pub fn tangle(strands: [Strand]) -> Graph {
+  var graph = Graph.new(7)
+  for strand in strands {
+    graph.links[strand.from].push(strand.to)
+    if strand.is_two_way { graph.links[strand.to].push(strand.from) }
+  }
+
+  graph
+}
+
+// Answers the survey's requests until it ends, and returns them.
+pub fn Graph.answer_all(self, edit survey: Survey<Int>, seed: Int) -> List<Int> {
+  var rng = random.new(seed), asked = List<Int>()
+  while survey.next(n => rng.below(n)) is some(node) {
+    asked.push(node)
+    survey.answer(node, @links[node])
+  }
+
+  asked
+}
