@@ -41,3 +41,38 @@ pub fn Chart.one_way_links(self) -> List<Link<Node>> {
 
   links
 }
+
+// Looked-up nodes that are joined by two-way links, and the starting nodes among them. A piece is
+// complete if all of its nodes' neighbors have been looked up too, since it then can't grow.
+pub data Piece { places: List<Int>, starts: List<Int>, is_complete: Bool }
+
+// Returns the pieces that hold the starting nodes, which are at the first `start_count` places.
+pub fn Chart.pieces(self, start_count: Size) -> List<Piece> {
+  var pieces = List<Piece>(), is_reached = List.filled(@listings.size, false)
+  for start in 0..start_count {
+    if is_reached[start] { continue }
+    is_reached[start] = true
+
+    var places: List<Int> = [start], done = 0, is_complete = true
+    while done < places.size {
+      place = places[done]
+      done += 1
+      for neighbor in @listings.value_at(place).neighbors {
+        other = @listings.position(neighbor) else {
+          is_complete = false
+          continue
+        }
+
+        if not is_reached[other] and @lists(other, place) {
+          is_reached[other] = true
+          places.push(other)
+        }
+      }
+    }
+
+    starts = places.filter(place => place < start_count)
+    pieces.push(Piece { places, starts, is_complete })
+  }
+
+  pieces
+}

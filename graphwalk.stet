@@ -25,7 +25,7 @@ pub data Options {
   steps_per_lookup: Positive = 100,
 }
 
-// Why a survey has nothing more to ask.
+// Why a survey has nothing more to ask. `explored` means that every reachable node was looked up.
 pub type Ending = explored | budget_spent | step_limit
 
 pub type Problem =
@@ -59,6 +59,9 @@ pub unique type Survey<Node: Key + Copy + Owned> {
   starts: Set<Node>,
   chart: Chart<Node>,
   walk: Walk,
+
+  // The step at which to look for complete pieces again.
+  next_sweep: Int = 0,
   request: Request<Node>? = none,
   pub readonly ending: Ending? = none,
 }
@@ -70,7 +73,7 @@ pub fn Survey.new(starts: [Node], budget: Int, options: Options = Options {}) ->
   if distinct.is_empty() { fail Problem.no_starts }
   if budget < distinct.size { fail Problem.budget_too_small(distinct.size) }
 
-  walk = Walk.new(options.min_walkers.round_up(distinct.size))
+  walk = Walk.new(distinct.size, options.min_walkers)
   Survey { budget, options, starts: distinct, chart: Chart.new(), walk }
 }
 
@@ -111,13 +114,32 @@ fn Survey.next_request(edit self, random_below: fn(Int) -> Int) -> Request<Node>
   }
 }
 
-fn Survey.reason_to_end(self) -> Ending? {
-  if @walk.choices() == 0 { return :explored }
+fn Survey.reason_to_end(edit self) -> Ending? {
+  limit = @limit_reached()
+
+  // A sweep reads the whole chart, so the gaps between sweeps double.
+  if limit is not none or @walk.steps >= @next_sweep {
+    @retire_finished_walkers()
+    @next_sweep = 2 * @walk.steps + 1
+  }
+
+  if @walk.choices() == 0 { :explored } else { limit }
+}
+
+fn Survey.limit_reached(self) -> Ending? {
   if @lookups() >= @budget { return :budget_spent }
 
   // It divides, since the product could overflow if the budget is meant as "no limit".
   if @walk.steps / @options.steps_per_lookup >= @budget { return :step_limit }
   none
+}
+
+// A walker in a complete piece can learn nothing more, and would only use up the others' steps.
+fn Survey.retire_finished_walkers(edit self) {
+  for piece in @chart.pieces(@starts.size) {
+    if not piece.is_complete { continue }
+    for walker in @walk.walkers_of(piece.starts) { @walk.retire(walker) }
+  }
 }
 
 // Gives the neighbors and traits of the node that `next` returned. For a node that turns out not to
@@ -130,7 +152,7 @@ pub fn Survey.answer(edit self, node: Node, neighbors: [Node], traits: [Text] = 
   if request.walker is some(walker) {
     @walk.step(@chart, walker, place)
   } else {
-    for walker in place..@walk.trails.size by @starts.size { @walk.visit(@chart, walker, place) }
+    for walker in @walk.walkers_of([place]) { @walk.visit(@chart, walker, place) }
   }
 
   @request = none

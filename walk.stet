@@ -9,6 +9,9 @@ pub type Walk {
   pub readonly trails: List<List<Int>>,
   pub readonly steps: Int,
 
+  // Walkers are dealt to the starts in turn.
+  start_count: Int,
+
   // A walker holds a ticket for each link of the node that it stands on.
   lottery: Lottery,
 }
@@ -16,9 +19,23 @@ pub type Walk {
 // A step that a walker is about to try. Its target may not have been looked up yet.
 pub data Move<Node: Key + Copy + Owned> { walker: Int, target: Node }
 
-pub fn Walk.new(walkers: Size) -> Walk {
-  Walk { trails: List.filled(walkers, List<Int>()), steps: 0, lottery: Lottery.new(walkers) }
+// Each start gets the same number of walkers, which is the fewest that make `min_walkers`.
+pub fn Walk.new(start_count: Size, min_walkers: Size) -> Walk {
+  require start_count >= 1
+
+  walkers = min_walkers.round_up(start_count)
+  trails = List.filled(walkers, List<Int>())
+  Walk { trails, steps: 0, start_count, lottery: Lottery.new(walkers) }
 }
+
+// The walkers that belong to these starts.
+pub fn Walk.walkers_of(self, starts: [Int]) -> List<Int> {
+  each_start = @trails.size / @start_count
+  starts.flat_map(start => List.filled_by(each_start, turn => turn * @start_count + start))
+}
+
+// Takes a walker out of the walk for good.
+pub fn Walk.retire(edit self, walker: Int) { @lottery.set(walker, 0) }
 
 // Puts a walker on a node.
 pub fn Walk.visit<Node: Key + Copy + Owned>(

@@ -7,7 +7,7 @@ fn kite() -> Chart<Int> {
 }
 
 fn walk_from(chart: Chart<Int>, places: [Int]) -> Walk {
-  var walk = Walk.new(places.size)
+  var walk = Walk.new(places.size, places.size)
   for walker, place in places { walk.visit(chart, walker, place) }
   walk
 }
@@ -17,6 +17,18 @@ test "every link of every walker's node is one choice" {
   walk = walk_from(chart, [1, 4, 2])
   moves = List.filled_by(walk.choices(), choice => walk.move(chart, choice))
   expect moves.map(move => (move.walker, move.target)) == [(0, 0), (0, 2), (2, 0), (2, 1), (2, 3)]
+}
+
+test "a retired walker has no choices" {
+  chart = kite()
+  var walk = walk_from(chart, [1, 3])
+  walk.retire(0)
+  expect List.filled_by(walk.choices(), choice => walk.move(chart, choice).walker) == [1, 1]
+}
+
+test "every start gets as many walkers as any other" {
+  expect Walk.new(3, 8).walkers_of([0, 2]) == [0, 3, 6, 2, 5, 8]
+  expect Walk.new(20, 8).walkers_of([19]) == [19]
 }
 
 test "a walker crosses a two-way link, and stays put at a one-way link" {

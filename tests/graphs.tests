@@ -18,6 +18,15 @@ pub fn path(size: Size) -> Graph {
   graph
 }
 
+// Adds `size` new nodes that all link to each other.
+pub fn Graph.add_clique(edit self, size: Size) {
+  first = @links.size
+  @links.grow_by(size, List<Int>())
+  for a in first..first + size {
+    for b in first..a { @join(a, b) }
+  }
+}
+
 // Each new node links to three older ones, in proportion to their link counts, which makes hubs.
 pub fn with_hubs(size: Size, seed: Int) -> Graph {
   var graph = Graph.new(size), rng = random.new(seed), ends: List<Int> = [0]

@@ -93,3 +93,24 @@ test "nothing beyond a one-way link is looked up" {
   expect graph.answer_all(edit survey, 1) == [0, 1, 2]
   expect survey.one_way_links() == [graphwalk.Link { from: 1, to: 2 }]
 }
+
+test "a survey ends once everything is explored, whether the budget is exact or unlimited" {
+  var survey = Survey<Int>.new([0], each(12, Int.max_value()))
+  expect graphs.path(12).answer_all(edit survey, 1).size == 12
+  expect survey.ending == :explored
+}
+
+test "a start with no links is explored at once" {
+  var survey = Survey<Int>.new([0], 10)
+  expect graphs.Graph.new(1).answer_all(edit survey, 1) == [0]
+  expect survey.ending == :explored
+}
+
+// They have 59 links each against the path's 2, so they would take nearly every step.
+test "walkers in a small, dense piece don't use up the others' steps" {
+  var graph = graphs.path(1000)
+  graph.add_clique(60)
+  var survey = Survey<Int>.new([500, 1000], 100)
+  _ = graph.answer_all(edit survey, 1)
+  expect survey.ending == :budget_spent
+}
