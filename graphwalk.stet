@@ -7,9 +7,11 @@
 pub module
 
 import ./chart { Chart }
+import ./regions
 import ./walk { Walk }
 
 pub type Link<Node: Key + Copy + Owned> = chart.Link<Node>
+pub type GraphSize = regions.GraphSize
 
 pub type Positive = Int where it >= 1
 
@@ -23,10 +25,24 @@ pub data Options {
   // A step among nodes that were already looked up costs no lookup, so the budget alone wouldn't
   // end a walk that's trapped. It may take this many steps for each lookup in the budget.
   steps_per_lookup: Positive = 100,
+
+  // The size is withheld until this many nodes have each been visited by more than one walker.
+  min_repeats: Positive = 30,
 }
 
 // Why a survey has nothing more to ask. `explored` means that every reachable node was looked up.
 pub type Ending = explored | budget_spent | step_limit
+
+// What's known of the nodes that two-way links join to the starts.
+pub data Report<Node: Key + Copy + Owned> {
+  size: GraphSize,
+
+  // The repeat encounters that an estimated or withheld size rests on. It's 0 for an exact one.
+  repeats: Int,
+
+  // Every link between two looked-up nodes that only its `from` end lists.
+  one_way_links: List<Link<Node>>,
+}
 
 pub type Problem =
   | no_starts
@@ -158,5 +174,17 @@ pub fn Survey.answer(edit self, node: Node, neighbors: [Node], traits: [Text] = 
   @request = none
 }
 
-// Every link between two looked-up nodes that only its `from` end lists.
-pub fn Survey.one_way_links(self) -> List<Link<Node>> { @chart.one_way_links() }
+// Can be called at any time, and takes time in proportion to the links and steps so far.
+pub fn Survey.report(self) -> Report<Node> {
+  one_way_links = @chart.one_way_links()
+  if @chart.listings.size < @starts.size {
+    return Report { size: :withheld, repeats: 0, one_way_links }
+  }
+
+  reachable = regions.of(@chart, @walk)
+  Report {
+    size: regions.total_size(reachable, @options.min_repeats),
+    repeats: regions.fewest_repeats(reachable) else 0,
+    one_way_links,
+  }
+}

@@ -1,5 +1,5 @@
 // Graphs whose truth is known, and a caller that surveys them.
-import graphwalk { Options, Survey }
+import graphwalk { Report, Survey }
 import random
 
 // Its nodes are the positions in `links`.
@@ -64,4 +64,22 @@ pub fn Graph.answer_all(self, edit survey: Survey<Int>, seed: Int) -> List<Int> 
   }
 
   asked
+}
+
+pub fn Graph.report(self, starts: [Int], budget: Int, seed: Int) -> Report<Int> {
+  var survey = Survey<Int>.new(starts, budget)
+  _ = @answer_all(edit survey, seed)
+  survey.report()
+}
+
+// The nodes that two-way links join to the starts, found the slow way.
+pub fn Graph.reachable(self, starts: [Int]) -> Set<Int> {
+  var reached = Set.of(starts)
+  for _ in @links {
+    for from in reached.keys() {
+      reached.extend(@links[from].filter(to => @links[to].has(from)))
+    }
+  }
+
+  reached
 }

@@ -80,7 +80,8 @@ test "any graph's requests keep the rules, and its one-way links are reported" (
     }
   }
 
-  expect survey.one_way_links().map(link => (link.from, link.to)).sorted() == one_way.sorted()
+  expect survey.report().one_way_links.map(link => (link.from, link.to)).sorted()
+    == one_way.sorted()
 }
 
 test "nothing beyond a one-way link is looked up" {
@@ -91,7 +92,7 @@ test "nothing beyond a one-way link is looked up" {
 
   var survey = Survey<Int>.new([0], 10)
   expect graph.answer_all(edit survey, 1) == [0, 1, 2]
-  expect survey.one_way_links() == [graphwalk.Link { from: 1, to: 2 }]
+  expect survey.report().one_way_links == [graphwalk.Link { from: 1, to: 2 }]
 }
 
 test "a survey ends once everything is explored, whether the budget is exact or unlimited" {

@@ -1,0 +1,55 @@
+// Divides the reachable part into regions that are each measured by themselves, and adds up their
+// sizes.
+import ./chart { Chart }
+import ./sample { Sample }
+import ./walk { Walk }
+
+// `places` has the nodes that are known to be in the region. A region that was looked up in full
+// needs no sample.
+pub data Region { places: List<Int>, sample: Sample? }
+
+// How many nodes are reachable. It's `exact` if they were all looked up.
+pub type GraphSize = exact(Int) | estimated(F64) | withheld
+
+// Each complete piece is a region. The other pieces make one region together, since in a large
+// graph, walkers that haven't met are most likely just far apart.
+pub fn of<Node: Key + Copy + Owned>(chart: Chart<Node>, walk: Walk) -> List<Region> {
+  var regions = List<Region>(), places = List<Int>(), starts = List<Int>()
+  for piece in chart.pieces(walk.start_count) {
+    if piece.is_complete {
+      regions.push(Region { places: piece.places, sample: none })
+    } else {
+      places.extend(piece.places)
+      starts.extend(piece.starts)
+    }
+  }
+
+  if not starts.is_empty() {
+    regions.push(Region { places, sample: sample_from(chart, walk, starts) })
+  }
+
+  regions
+}
+
+fn sample_from<Node: Key + Copy + Owned>(chart: Chart<Node>, walk: Walk, starts: [Int]) -> Sample {
+  var sample = Sample.new()
+  for walker in walk.walkers_of(starts) { sample.add(chart, walk.trails[walker]) }
+  sample
+}
+
+// A region can't be smaller than the part of it that was seen.
+pub fn Region.node_count(self) -> F64 {
+  known = F64(@places.size)
+  if @sample is some(sample) { max(known, sample.node_count()) } else { known }
+}
+
+// The repeat encounters in the sampled region that has fewest, or none if no region is sampled.
+pub fn fewest_repeats(regions: [Region]) -> Int? {
+  regions.filter_map(region => region.sample?.repeats()).min()
+}
+
+pub fn total_size(regions: [Region], min_repeats: Int) -> GraphSize {
+  repeats = fewest_repeats(regions) else return :exact(regions.sum(region => region.places.size))
+  if repeats < min_repeats { return :withheld }
+  :estimated(regions.sum(region => region.node_count()))
+}

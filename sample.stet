@@ -1,0 +1,56 @@
+// Tallies the visits of a group of walkers, and the repeat encounters among them.
+import ./chart { Chart }
+
+// The first tenth of each trail isn't counted, since it says more about where the walker started
+// than about the graph.
+const warm_up_divisor = 10
+
+pub type Sample {
+  // How many times each place was visited.
+  pub readonly visits: Map<Int, Int> = Map(),
+
+  // The places that more than one walker visited. A walker's returns to its own trail don't count,
+  // since it often doubles back, however large the graph is.
+  repeated: Set<Int> = Set(),
+
+  // How many pairs of visits, by different walkers, were to the same place.
+  matches: Int = 0,
+
+  // The sums, over all visits, of the node's link count and of its inverse.
+  link_sum: F64 = 0.0,
+  inverse_sum: F64 = 0.0,
+
+  // The sum of a / b + b / a over all pairs of visits by different walkers, where a and b are the
+  // two nodes' link counts.
+  ratio_sum: F64 = 0.0,
+}
+
+pub fn Sample.new() -> Sample { Sample {} }
+
+// Adds one walker's whole trail.
+pub fn Sample.add<Node: Key + Copy + Owned>(edit self, chart: Chart<Node>, trail: [Int]) {
+  counted = trail[trail.size.ceil_div(warm_up_divisor)..]
+  var link_sum = 0.0, inverse_sum = 0.0
+  for place in counted {
+    links = F64(chart.link_count(place))
+    link_sum += links
+    inverse_sum += 1.0 / links
+    if @visits.get(place) is some(by_others) {
+      @matches += by_others
+      @repeated.add(place)
+    }
+  }
+
+  for place in counted { @visits.increment(place) }
+  @ratio_sum += link_sum * @inverse_sum + inverse_sum * @link_sum
+  @link_sum += link_sum
+  @inverse_sum += inverse_sum
+}
+
+// This counts nodes and not matches, since two walkers at one hub can match any number of times.
+pub fn Sample.repeats(self) -> Int { @repeated.size }
+
+// How many nodes the walkers range over, after Katzir, Liberty and Somekh (2011). Among n nodes, a
+// pair's a / b averages n times its chance of being a match. Without any match it supposes one,
+// which gives only a scale that the true size probably exceeds.
+pub fn Sample.node_count(self) -> F64 { @ratio_sum / (2.0 * F64(max(@matches, 1))) }

@@ -1,0 +1,59 @@
+import graphwalk { Options, Report, Survey }
+import random
+import ./graphs { SmallNode, Strand }
+
+fn estimated(report: Report<Int>) -> F64 {
+  :estimated(nodes) = report.size else panic("the size wasn't estimated")
+  nodes
+}
+
+test "the size of a graph with hubs is estimated from a tenth of it, and is right on average" {
+  graph = graphs.with_hubs(10_000, 1)
+  sizes = List.filled_by(20, seed => estimated(graph.report([9999], 1000, seed)))
+  expect sizes.all(size => 6500.0 < size < 14_000.0)
+  expect 9500.0 < sizes.sum() / 20.0 < 10_500.0
+}
+
+test "the size is withheld exactly until there are enough repeats" {
+  graph = graphs.with_hubs(2000, 1)
+  min_repeats = each(1, 30)
+  var survey = Survey<Int>.new([5, 1999], 400, Options { min_repeats }), rng = random.new(1)
+  while survey.next(n => rng.below(n)) is some(node) {
+    report = survey.report()
+    expect report.size is not :exact(_)
+    expect (report.size is :withheld) == (report.repeats < min_repeats)
+    survey.answer(node, graph.links[node])
+  }
+
+  expect survey.report().size is :estimated(_)
+}
+
+test "walkers that only retrace their own steps give no size" {
+  report = graphs.path(8000).report(List.filled_by(8, i => 500 + 1000 * i), 400, 1)
+  expect report.size == :withheld and report.repeats == 0
+}
+
+test "a size isn't exact while a start is still to be looked up" {
+  var survey = Survey<Int>.new([0, 1], 5)
+  _ = survey.next(_ => 0)
+  survey.answer(0, [])
+  expect survey.report().size == :withheld
+}
+
+test "starts in tiny pieces don't pass for repeat encounters" {
+  var graph = graphs.with_hubs(10_000, 1)
+  graph.add_clique(40)
+  graph.add_clique(1)
+  expect graph.report([9999, 10_000, 10_040], 150, 1).size == :withheld
+  expect 7000.0 < estimated(graph.report([9999, 10_000, 10_040], 2000, 1)) < 13_000.0
+}
+
+test "with budget to spare, the size is the exact count of reachable nodes" (
+  strands: List<Strand>,
+  starts: (SmallNode, SmallNode),
+  seed: Int,
+) {
+  graph = graphs.tangle(strands)
+  expect graph.report([starts.0, starts.1], 1000, seed).size
+    == :exact(graph.reachable([starts.0, starts.1]).size)
+}
