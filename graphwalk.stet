@@ -8,10 +8,13 @@ pub module
 
 import ./chart { Chart }
 import ./regions
+import ./shares
 import ./walk { Walk }
 
 pub type Link<Node: Key + Copy + Owned> = chart.Link<Node>
 pub type GraphSize = regions.GraphSize
+pub type Shares = shares.Shares
+pub type LinkCountShare = shares.LinkCountShare
 
 pub type Positive = Int where it >= 1
 
@@ -35,6 +38,8 @@ pub type Ending = explored | budget_spent | step_limit
 
 // What's known of the nodes that two-way links join to the starts.
 pub data Report<Node: Key + Copy + Owned> {
+  // This is none until the walkers have taken a step, unless the size is already exact.
+  shares: Shares?,
   size: GraphSize,
 
   // The repeat encounters that an estimated or withheld size rests on. It's 0 for an exact one.
@@ -178,12 +183,17 @@ pub fn Survey.answer(edit self, node: Node, neighbors: [Node], traits: [Text] = 
 pub fn Survey.report(self) -> Report<Node> {
   one_way_links = @chart.one_way_links()
   if @chart.listings.size < @starts.size {
-    return Report { size: :withheld, repeats: 0, one_way_links }
+    return Report { shares: none, size: :withheld, repeats: 0, one_way_links }
   }
 
   reachable = regions.of(@chart, @walk)
+  size = regions.total_size(reachable, @options.min_repeats)
+
+  // The starts alone aren't a sample of anything.
+  has_shares = @walk.steps > 0 or size is :exact(_)
   Report {
-    size: regions.total_size(reachable, @options.min_repeats),
+    shares: if has_shares { regions.shares_of(@chart, reachable) } else { none },
+    size,
     repeats: regions.fewest_repeats(reachable) else 0,
     one_way_links,
   }

@@ -2,6 +2,7 @@
 // sizes.
 import ./chart { Chart }
 import ./sample { Sample }
+import ./shares { Shares, Weighted }
 import ./walk { Walk }
 
 // `places` has the nodes that are known to be in the region. A region that was looked up in full
@@ -52,4 +53,19 @@ pub fn total_size(regions: [Region], min_repeats: Int) -> GraphSize {
   repeats = fewest_repeats(regions) else return :exact(regions.sum(region => region.places.size))
   if repeats < min_repeats { return :withheld }
   :estimated(regions.sum(region => region.node_count()))
+}
+
+pub fn shares_of<Node: Key + Copy + Owned>(chart: Chart<Node>, regions: [Region]) -> Shares {
+  shares.of(chart, regions.flat_map(region => region.weighted_nodes(chart)))
+}
+
+// The weights add up to the region's node count, so that a region counts by its size and not by
+// how many walkers happened to start in it. Where no walker has moved, the known nodes stand for
+// just themselves.
+fn Region.weighted_nodes<Node: Key + Copy + Owned>(self, chart: Chart<Node>) -> List<Weighted> {
+  if @sample is some(sample) and not sample.visits.is_empty() {
+    return sample.weighted_nodes(chart, @node_count())
+  }
+
+  @places.map(place => Weighted { place, weight: 1.0 })
 }

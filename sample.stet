@@ -1,5 +1,6 @@
 // Tallies the visits of a group of walkers, and the repeat encounters among them.
 import ./chart { Chart }
+import ./shares { Weighted }
 
 // The first tenth of each trail isn't counted, since it says more about where the walker started
 // than about the graph.
@@ -54,3 +55,17 @@ pub fn Sample.repeats(self) -> Int { @repeated.size }
 // pair's a / b averages n times its chance of being a match. Without any match it supposes one,
 // which gives only a scale that the true size probably exceeds.
 pub fn Sample.node_count(self) -> F64 { @ratio_sum / (2.0 * F64(max(@matches, 1))) }
+
+// Divides `total` among the visited nodes. A node draws visits in proportion to its link count, so
+// each visit is weighted by the inverse of that.
+pub fn Sample.weighted_nodes<Node: Key + Copy + Owned>(
+  self,
+  chart: Chart<Node>,
+  total: F64,
+) -> List<Weighted> {
+  scale = total / @inverse_sum
+  @visits.map((place, visits) => Weighted {
+    place,
+    weight: scale * F64(visits) / F64(chart.link_count(place)),
+  })
+}

@@ -55,12 +55,25 @@ pub fn tangle(strands: [Strand]) -> Graph {
   graph
 }
 
+// The walkers are drawn toward "popular" nodes, and are indifferent to "even" ones.
+pub fn Graph.traits(self, node: Int) -> List<Text> {
+  var traits: List<Text> = ["any", "node {node}"]
+  if node % 2 == 0 { traits.push("even") }
+  if @links[node].size >= 8 { traits.push("popular") }
+  traits
+}
+
+// The true share of the nodes that have a trait.
+pub fn Graph.share(self, name: Str) -> F64 {
+  F64(List.filled_by(@links.size, node => Int(@traits(node).has(name))).sum()) / F64(@links.size)
+}
+
 // Answers the survey's requests until it ends, and returns them.
 pub fn Graph.answer_all(self, edit survey: Survey<Int>, seed: Int) -> List<Int> {
   var rng = random.new(seed), asked = List<Int>()
   while survey.next(n => rng.below(n)) is some(node) {
     asked.push(node)
-    survey.answer(node, @links[node])
+    survey.answer(node, @links[node], @traits(node))
   }
 
   asked
