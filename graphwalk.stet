@@ -45,6 +45,9 @@ pub data Report<Node: Key + Copy + Owned> {
   // The repeat encounters that an estimated or withheld size rests on. It's 0 for an exact one.
   repeats: Int,
 
+  // How many groups the starts are in, if those that are known to be joined make one group.
+  groups: Int,
+
   // Every link between two looked-up nodes that only its `from` end lists.
   one_way_links: List<Link<Node>>,
 }
@@ -183,10 +186,11 @@ pub fn Survey.answer(edit self, node: Node, neighbors: [Node], traits: [Text] = 
 pub fn Survey.report(self) -> Report<Node> {
   one_way_links = @chart.one_way_links()
   if @chart.listings.size < @starts.size {
-    return Report { shares: none, size: :withheld, repeats: 0, one_way_links }
+    return Report { shares: none, size: :withheld, repeats: 0, groups: @starts.size, one_way_links }
   }
 
-  reachable = regions.of(@chart, @walk)
+  pieces = @chart.pieces(@starts.size)
+  reachable = regions.of(@chart, @walk, pieces)
   size = regions.total_size(reachable, @options.min_repeats)
 
   // The starts alone aren't a sample of anything.
@@ -195,6 +199,7 @@ pub fn Survey.report(self) -> Report<Node> {
     shares: if has_shares { regions.shares_of(@chart, reachable) } else { none },
     size,
     repeats: regions.fewest_repeats(reachable) else 0,
+    groups: pieces.size,
     one_way_links,
   }
 }

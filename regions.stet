@@ -1,6 +1,6 @@
 // Divides the reachable part into regions that are each measured by themselves, and adds up their
 // sizes.
-import ./chart { Chart }
+import ./chart { Chart, Piece }
 import ./sample { Sample }
 import ./shares { Shares, Weighted }
 import ./walk { Walk }
@@ -12,29 +12,44 @@ pub data Region { places: List<Int>, sample: Sample? }
 // How many nodes are reachable. It's `exact` if they were all looked up.
 pub type GraphSize = exact(Int) | estimated(F64) | withheld
 
-// Each complete piece is a region. The other pieces make one region together, since in a large
-// graph, walkers that haven't met are most likely just far apart.
-pub fn of<Node: Key + Copy + Owned>(chart: Chart<Node>, walk: Walk) -> List<Region> {
-  var regions = List<Region>(), places = List<Int>(), starts = List<Int>()
-  for piece in chart.pieces(walk.start_count) {
+// If a piece's walkers have met this often, any other walker that could reach them would almost
+// surely have met them too.
+const repeats_per_walker_to_stand_alone = 30
+
+// A piece is a region if it's complete, or if it's evidently cut off from the rest. The others make
+// one region together, since in a large graph, walkers that haven't met are likely just far apart.
+pub fn of<Node: Key + Copy + Owned>(
+  chart: Chart<Node>,
+  walk: Walk,
+  pieces: [Piece],
+) -> List<Region> {
+  var regions = List<Region>(), other_places = List<Int>(), other_walkers = List<Int>()
+  for piece in pieces {
     if piece.is_complete {
       regions.push(Region { places: piece.places, sample: none })
+      continue
+    }
+
+    walkers = walk.walkers_of(piece.starts)
+    sample = sample_from(chart, walk, walkers)
+    if sample.repeats() >= repeats_per_walker_to_stand_alone * walkers.size {
+      regions.push(Region { places: piece.places, sample })
     } else {
-      places.extend(piece.places)
-      starts.extend(piece.starts)
+      other_places.extend(piece.places)
+      other_walkers.extend(walkers)
     }
   }
 
-  if not starts.is_empty() {
-    regions.push(Region { places, sample: sample_from(chart, walk, starts) })
+  if not other_walkers.is_empty() {
+    regions.push(Region { places: other_places, sample: sample_from(chart, walk, other_walkers) })
   }
 
   regions
 }
 
-fn sample_from<Node: Key + Copy + Owned>(chart: Chart<Node>, walk: Walk, starts: [Int]) -> Sample {
+fn sample_from<Node: Key + Copy + Owned>(chart: Chart<Node>, walk: Walk, walkers: [Int]) -> Sample {
   var sample = Sample.new()
-  for walker in walk.walkers_of(starts) { sample.add(chart, walk.trails[walker]) }
+  for walker in walkers { sample.add(chart, walk.trails[walker]) }
   sample
 }
 

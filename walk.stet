@@ -10,7 +10,7 @@ pub type Walk {
   pub readonly steps: Int,
 
   // Walkers are dealt to the starts in turn.
-  pub readonly start_count: Size,
+  start_count: Size,
 
   // A walker holds a ticket for each link of the node that it stands on.
   lottery: Lottery,

@@ -1,0 +1,29 @@
+import graphwalk
+import ./graphs { Graph }
+
+// The first graph's nodes, and then the second's, with no link between them.
+fn side_by_side(first: Graph, second: Graph) -> Graph {
+  shifted = second.links.map(links => links.map(node => node + first.links.size))
+  Graph { links: first.links + shifted }
+}
+
+// The share that goes to the nodes numbered below `size`.
+fn share_of_first(report: graphwalk.Report<Int>, size: Int) -> F64 {
+  shares = report.shares else panic("there are no shares")
+  List.filled_by(size, node => shares.of_trait("node {node}")).sum()
+}
+
+test "two graphs that aren't linked count by their sizes, and not by their walkers" {
+  graph = side_by_side(graphs.with_hubs(1000, 1), graphs.with_hubs(9000, 2))
+  report = graph.report([0, 1000], 3000, each(0..5))
+  expect report.groups == 2
+  expect report.size is :estimated(nodes) and 8000.0 < nodes < 12_000.0
+  expect share_of_first(report, 1000).is_near(0.1, 0.03)
+}
+
+test "repeats in a small graph don't release the size of a large one beside it" {
+  graph = side_by_side(graphs.with_hubs(500, 1), graphs.path(10_000))
+  starts = [0, 1, 2, 3] + List.filled_by(4, i => 1500 + 2000 * i)
+  report = graph.report(starts, 520, each(0..5))
+  expect report.size == :withheld and report.repeats == 0 and report.groups == 5
+}
