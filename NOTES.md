@@ -3,7 +3,7 @@
 ## Open questions about the spec
 - **What does a walker do at a one-way link?** The spec only says to report it. Here the walker stays where it is and the walk goes on, so "the reachable part" is what two-way links join to the starting nodes.
 - **Does a one-way link add to a node's link count?** Here it does, for the node that lists it. Leaving it out would take a lookup of every neighbor.
-- **How many repeat encounters are enough?** Here, 30 different nodes that were each visited by more than one walker. The caller can change that.
+- **How many repeat encounters are enough?** Here, 30 different nodes that were each visited by walkers from different starts, or by different walkers if there's just one start. The caller can change the number.
 - **Is the size withheld when every reachable node has been looked up?** Here it isn't, however few the repeats were. It's then a count and not an estimate, and is marked as exact.
 
 ## Rules that must always hold

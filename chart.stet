@@ -55,9 +55,14 @@ pub fn Chart.pieces(self, start_count: Size) -> List<Piece> {
 
     var places: List<Int> = [start], done = 0, is_complete = true
     while done < places.size {
+      decreases places.size - done + is_reached.count(reached => not reached)
+
       place = places[done]
       done += 1
+      spec most = places.size + is_reached.count(reached => not reached)
       for neighbor in @listings.value_at(place).neighbors {
+        invariant places.size + is_reached.count(reached => not reached) == most
+
         other = @listings.position(neighbor) else {
           is_complete = false
           continue

@@ -29,7 +29,8 @@ pub data Options {
   // end a walk that's trapped. It may take this many steps for each lookup in the budget.
   steps_per_lookup: Positive = 100,
 
-  // The size is withheld until this many nodes have each been visited by more than one walker.
+  // The size is withheld until there are this many repeat encounters. One is a node that was
+  // visited by walkers from different starts, or by different walkers if there's just one start.
   min_repeats: Positive = 30,
 }
 
@@ -89,10 +90,23 @@ pub unique type Survey<Node: Key + Copy + Owned> {
   request: Request<Node>? = none,
   pub readonly ending: Ending? = none,
 }
+  claim @lookups() <= @budget and @starts.size <= @budget
+  claim if @request is some(request) { not @chart.listings.has(request.node) }
+  claim every at in 0..min(@chart.listings.size, @starts.size) {
+    @chart.listings.key_at(at) == @starts.key_at(at)
+  }
+  claim if @request is some(request) and @chart.listings.size < @starts.size {
+    request.node == @starts.key_at(@chart.listings.size)
+  }
 
 // A start that's given twice counts once. Looking up the starts comes out of the budget.
 pub fn Survey.new(starts: [Node], budget: Int, options: Options = Options {}) -> Survey<Node>
     fails Problem {
+  claim if succeeds { result.budget == budget and result.lookups() == 0 }
+  claim if succeeds {
+    every node: Node { not result.has_requested(node) }
+  }
+
   distinct = Set.of(starts)
   if distinct.is_empty() { fail Problem.no_starts }
   if budget < distinct.size { fail Problem.budget_too_small(distinct.size) }
@@ -110,6 +124,18 @@ pub fn Survey.pending(self) -> Node? { @request?.node }
 // Walks until it needs a lookup, and returns the node to look up, or none if the survey has ended.
 // `random_below(n)` has to return a number from 0 to n - 1, each equally likely.
 pub fn Survey.next(edit self, random_below: fn(Int) -> Int) -> Node? fails Problem {
+  claim terminates
+  claim @budget == old @budget
+  claim if succeeds and result is some(node) {
+    not (old self).has_requested(node)
+      and @pending() == node
+      and @lookups() == (old self).lookups() + 1
+  } else {
+    @pending() == (old self).pending() and @lookups() == (old self).lookups()
+  }
+
+  claim identical(@chart, old @chart)
+
   if @request is not none { fail :awaiting_answer }
 
   request = try @next_request(random_below)
@@ -123,6 +149,8 @@ fn Survey.next_request(edit self, random_below: fn(Int) -> Int) -> Request<Node>
   }
 
   loop {
+    decreases @budget * @options.steps_per_lookup - @walk.steps
+
     @ending = @reason_to_end()
     if @ending is not none { return none }
 
@@ -169,6 +197,11 @@ fn Survey.retire_finished_walkers(edit self) {
 // Gives the neighbors and traits of the node that `next` returned. For a node that turns out not to
 // exist, give no neighbors.
 pub fn Survey.answer(edit self, node: Node, neighbors: [Node], traits: [Text] = []) fails Problem {
+  claim succeeds == ((old self).pending() == node)
+  claim if fails { identical(self, old self) } else { @pending() is none }
+  claim @budget == old @budget and @lookups() == (old self).lookups()
+  claim every other: Node { @has_requested(other) == (old self).has_requested(other) }
+
   request = @request else fail :not_requested
   if request.node != node { fail :not_requested }
 
@@ -202,4 +235,9 @@ pub fn Survey.report(self) -> Report<Node> {
     groups: pieces.size,
     one_way_links,
   }
+}
+
+// Whether `next` has ever returned this node. It's only for claims.
+pub spec fn Survey.has_requested(self, node: Node) -> Bool {
+  @chart.listings.has(node) or @pending() == node
 }

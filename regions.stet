@@ -23,35 +23,49 @@ pub fn of<Node: Key + Copy + Owned>(
   walk: Walk,
   pieces: [Piece],
 ) -> List<Region> {
-  var regions = List<Region>(), other_places = List<Int>(), other_walkers = List<Int>()
+  var regions = List<Region>(), other_places = List<Int>(), other_starts = List<Int>()
   for piece in pieces {
     if piece.is_complete {
       regions.push(Region { places: piece.places, sample: none })
       continue
     }
 
-    walkers = walk.walkers_of(piece.starts)
-    sample = sample_from(chart, walk, walkers)
-    if sample.repeats() >= repeats_per_walker_to_stand_alone * walkers.size {
+    sample = sample_from(chart, walk, piece.starts)
+    if sample.repeats() >= repeats_per_walker_to_stand_alone * walk.walkers_of(piece.starts).size {
       regions.push(Region { places: piece.places, sample })
     } else {
       other_places.extend(piece.places)
-      other_walkers.extend(walkers)
+      other_starts.extend(piece.starts)
     }
   }
 
-  if not other_walkers.is_empty() {
-    regions.push(Region { places: other_places, sample: sample_from(chart, walk, other_walkers) })
+  if not other_starts.is_empty() {
+    regions.push(Region { places: other_places, sample: sample_from(chart, walk, other_starts) })
   }
 
   regions
 }
 
-fn sample_from<Node: Key + Copy + Owned>(chart: Chart<Node>, walk: Walk, walkers: [Int]) -> Sample {
+// Walkers from one start meet near it however large the graph is, so they make one team. If there's
+// no other start to compare with, each walker is a team, and gets longer to leave the others
+// behind.
+fn sample_from<Node: Key + Copy + Owned>(chart: Chart<Node>, walk: Walk, starts: [Int]) -> Sample {
   var sample = Sample.new()
-  for walker in walkers { sample.add(chart, walk.trails[walker]) }
+  if starts.size == 1 {
+    for walker in walk.walkers_of(starts) { sample.add(chart, warmed_up(walk.trails[walker], 2)) }
+  } else {
+    for start in starts {
+      walkers = walk.walkers_of([start])
+      sample.add(chart, walkers.flat_map(walker => copy warmed_up(walk.trails[walker], 10)))
+    }
+  }
+
   sample
 }
+
+// Drops the first of `parts` equal parts of a trail, which says more about where the walker started
+// than about the graph. The start itself is always dropped.
+fn warmed_up(trail: [Int], parts: Int) -> [Int] { trail[trail.size.ceil_div(parts)..] }
 
 // A region can't be smaller than the part of it that was seen.
 pub fn Region.node_count(self) -> F64 {

@@ -1,38 +1,33 @@
-// Tallies the visits of a group of walkers, and the repeat encounters among them.
+// Tallies the visits of several teams of walkers, and the repeat encounters between the teams.
 import ./chart { Chart }
 import ./shares { Weighted }
-
-// The first tenth of each trail isn't counted, since it says more about where the walker started
-// than about the graph.
-const warm_up_divisor = 10
 
 pub type Sample {
   // How many times each place was visited.
   pub readonly visits: Map<Int, Int> = Map(),
 
-  // The places that more than one walker visited. A walker's returns to its own trail don't count,
-  // since it often doubles back, however large the graph is.
+  // The places that more than one team visited. A team's returns to its own trails don't count,
+  // since a walker often doubles back, however large the graph is.
   repeated: Set<Int> = Set(),
 
-  // How many pairs of visits, by different walkers, were to the same place.
+  // How many pairs of visits, by different teams, were to the same place.
   matches: Int = 0,
 
   // The sums, over all visits, of the node's link count and of its inverse.
   link_sum: F64 = 0.0,
   inverse_sum: F64 = 0.0,
 
-  // The sum of a / b + b / a over all pairs of visits by different walkers, where a and b are the
+  // The sum of a / b + b / a over all pairs of visits by different teams, where a and b are the
   // two nodes' link counts.
   ratio_sum: F64 = 0.0,
 }
 
 pub fn Sample.new() -> Sample { Sample {} }
 
-// Adds one walker's whole trail.
-pub fn Sample.add<Node: Key + Copy + Owned>(edit self, chart: Chart<Node>, trail: [Int]) {
-  counted = trail[trail.size.ceil_div(warm_up_divisor)..]
+// Adds all of one team's visits.
+pub fn Sample.add<Node: Key + Copy + Owned>(edit self, chart: Chart<Node>, places: [Int]) {
   var link_sum = 0.0, inverse_sum = 0.0
-  for place in counted {
+  for place in places {
     links = F64(chart.link_count(place))
     link_sum += links
     inverse_sum += 1.0 / links
@@ -42,7 +37,7 @@ pub fn Sample.add<Node: Key + Copy + Owned>(edit self, chart: Chart<Node>, trail
     }
   }
 
-  for place in counted { @visits.increment(place) }
+  for place in places { @visits.increment(place) }
   @ratio_sum += link_sum * @inverse_sum + inverse_sum * @link_sum
   @link_sum += link_sum
   @inverse_sum += inverse_sum

@@ -8,43 +8,36 @@ fn staircase() -> Chart<Int> {
   chart
 }
 
-fn sample_of(trails: [List<Int>]) -> Sample {
+fn sample_of(teams: [List<Int>]) -> Sample {
   chart = staircase()
   var sample = Sample.new()
-  for trail in trails { sample.add(chart, trail) }
+  for places in teams { sample.add(chart, places) }
   sample
 }
 
-test "the first tenth of a trail isn't counted, and so its start never is" {
-  expect sample_of([[0]]).visits.is_empty()
-  expect sample_of([[0, 1, 1]]).visits == Map.of_pairs([(1, 2)])
-  expect sample_of([List.filled(3, 0) + List.filled(17, 1)]).visits
-    == Map.of_pairs([(0, 1), (1, 17)])
-}
-
-test "a repeat is a node that two walkers visited, however often" {
-  expect sample_of([[0, 1, 2, 1, 2], [0, 3, 3]]).repeats() == 0
-  expect sample_of([[0, 1, 2, 1, 2], [0, 1, 1], [0, 1, 3]]).repeats() == 1
+test "a repeat is a node that two teams visited, however often" {
+  expect sample_of([[1, 2, 1, 2], [3, 3]]).repeats() == 0
+  expect sample_of([[1, 2, 1, 2], [1, 1], [1, 3]]).repeats() == 1
 }
 
 type Place = Int where 0 <= it < 4
-type ShortTrail = List<Place> where it.size <= 10
 
-test "the node count is what going through every pair of visits gives" (trails: List<ShortTrail>) {
+test "the node count is what going through every pair of visits gives" (teams: List<List<Place>>) {
   var visits = List<(Int, Int)>()
-  for walker, trail in trails {
-    for at in 1..trail.size { visits.push((walker, trail[at])) }
+  for team, places in teams {
+    for place in places { visits.push((team, place)) }
   }
 
-  var ratios = 0.0, matches = 0
-  for (walker, place) in visits {
-    for (other_walker, other_place) in visits {
-      if walker == other_walker { continue }
-      ratios += F64(place + 1) / F64(other_place + 1)
+  // Whole twelfths are exact, where thousands of added floats would drift.
+  var twelfths = 0, matches = 0
+  for (team, place) in visits {
+    for (other_team, other_place) in visits {
+      if team == other_team { continue }
+      twelfths += 12 * (place + 1) / (other_place + 1)
       if place == other_place { matches += 1 }
     }
   }
 
-  sample = sample_of(trails.map(trail => trail.map(place => Int(place))))
-  expect sample.node_count().is_near(ratios / F64(max(matches, 2)), 1e-9)
+  sample = sample_of(teams.map(places => places.map(place => Int(place))))
+  expect sample.node_count().is_near(F64(twelfths) / 12.0 / F64(max(matches, 2)), 1e-9)
 }

@@ -40,6 +40,22 @@ pub fn with_hubs(size: Size, seed: Int) -> Graph {
   graph
 }
 
+// Each node makes four links, and one link in twenty leaves its cluster of 20 nodes.
+pub fn clustered(clusters: Size, seed: Int) -> Graph {
+  size = 20 * clusters
+  var graph = Graph.new(size), rng = random.new(seed)
+  for node in 0..size {
+    for _ in 0..4 {
+      graph.join(
+        node,
+        if rng.chance(0.05) { rng.below(size) } else { node / 20 * 20 + rng.below(20) },
+      )
+    }
+  }
+
+  graph
+}
+
 pub type SmallNode = Int where 0 <= it < 7
 
 // A tangle has one-way links, repeated links, links from a node to itself and nodes with no links.

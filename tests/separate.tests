@@ -15,7 +15,7 @@ fn share_of_first(report: graphwalk.Report<Int>, size: Int) -> F64 {
 
 test "two graphs that aren't linked count by their sizes, and not by their walkers" {
   graph = side_by_side(graphs.with_hubs(1000, 1), graphs.with_hubs(9000, 2))
-  report = graph.report([0, 1000], 3000, each(0..5))
+  report = graph.report([0, 1000], 4500, each(0..5))
   expect report.groups == 2
   expect report.size is :estimated(nodes) and 8000.0 < nodes < 12_000.0
   expect share_of_first(report, 1000).is_near(0.1, 0.03)

@@ -7,9 +7,9 @@ fn estimated(report: Report<Int>) -> F64 {
   nodes
 }
 
-test "the size of a graph with hubs is estimated from a tenth of it, and is right on average" {
+test "the size of a graph with hubs is estimated from a quarter of it, and is right on average" {
   graph = graphs.with_hubs(10_000, 1)
-  sizes = List.filled_by(20, seed => estimated(graph.report([9999], 1000, seed)))
+  sizes = List.filled_by(20, seed => estimated(graph.report([9999], 2500, seed)))
   expect sizes.all(size => 6500.0 < size < 14_000.0)
   expect 9500.0 < sizes.sum() / 20.0 < 10_500.0
 }
@@ -31,6 +31,14 @@ test "the size is withheld exactly until there are enough repeats" {
 test "walkers that only retrace their own steps give no size" {
   report = graphs.path(8000).report(List.filled_by(8, i => 500 + 1000 * i), 400, 1)
   expect report.size == :withheld and report.repeats == 0
+}
+
+test "walkers that set out together don't take their own cluster for the whole graph" {
+  graph = graphs.clustered(2500, 1)
+  for seed in 0..10 {
+    expect graph.report([100 * seed], 300, seed).size == :withheld
+    expect graph.report([100 * seed, 20_000, 40_000], 300, seed).size == :withheld
+  }
 }
 
 test "a size isn't exact while a start is still to be looked up" {
