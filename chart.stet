@@ -14,6 +14,13 @@ pub fn Chart.new() -> Chart<Node> { Chart { listings: Map() } }
 // Records a node's answer, and returns its place.
 pub fn Chart.add(edit self, node: Node, neighbors: [Node], traits: [Text]) -> Int {
   require not @listings.has(node)
+  claim @listings.keys() == (old @listings).keys() + [node] and result == old @listings.size
+  claim every to: Node { @has_link(node, to) == (to != node and neighbors.has(to)) }
+  claim every from: Node {
+    every to: Node {
+      from == node or @has_link(from, to) == (old self).has_link(from, to)
+    }
+  }
 
   var others = Set.of(neighbors)
   others.retain(neighbor => neighbor != node)
@@ -30,9 +37,28 @@ pub fn Chart.lists(self, from: Int, to: Int) -> Bool {
 
 // A link is only known to run one way once both of its ends have been looked up.
 pub fn Chart.one_way_links(self) -> List<Link<Node>> {
+  claim every link in result { @runs_one_way(link.from, link.to) }
+  claim every from: Node {
+    every to: Node {
+      if @runs_one_way(from, to) { result.has(Link { from, to }) }
+    }
+  }
+
   var links = List<Link<Node>>()
   for from, listing in @listings {
+    invariant every a: Node {
+      every b: Node {
+        if @runs_one_way(a, b) and not _rest.has(a) { links.has(Link { from: a, to: b }) }
+      }
+    }
+
+    spec before = links
     for to in listing.neighbors {
+      invariant every link in before { links.has(link) }
+      invariant every b: Node {
+        if @runs_one_way(from, b) and not _rest.has(b) { links.has(Link { from, to: b }) }
+      }
+
       if @listings.get(to) is some(other) and not other.neighbors.has(from) {
         links.push(Link { from, to })
       }
@@ -80,4 +106,13 @@ pub fn Chart.pieces(self, start_count: Size) -> List<Piece> {
   }
 
   pieces
+}
+
+// Whether `from` was looked up, and its answer had `to` as a neighbor.
+pub spec fn Chart.has_link(self, from: Node, to: Node) -> Bool {
+  @listings.get(from) is some(listing) and listing.neighbors.has(to)
+}
+
+pub spec fn Chart.runs_one_way(self, from: Node, to: Node) -> Bool {
+  @has_link(from, to) and @listings.has(to) and not @has_link(to, from)
 }

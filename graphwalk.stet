@@ -102,6 +102,7 @@ pub unique type Survey<Node: Key + Copy + Owned> {
 // A start that's given twice counts once. Looking up the starts comes out of the budget.
 pub fn Survey.new(starts: [Node], budget: Int, options: Options = Options {}) -> Survey<Node>
     fails Problem {
+  claim succeeds == (not starts.is_empty() and budget >= Set.of(starts).size)
   claim if succeeds { result.budget == budget and result.lookups() == 0 }
   claim if succeeds {
     every node: Node { not result.has_requested(node) }
@@ -125,6 +126,8 @@ pub fn Survey.pending(self) -> Node? { @request?.node }
 // `random_below(n)` has to return a number from 0 to n - 1, each equally likely.
 pub fn Survey.next(edit self, random_below: fn(Int) -> Int) -> Node? fails Problem {
   claim terminates
+  claim (fails :awaiting_answer) == ((old self).pending() is not none)
+  claim if succeeds and result is none { @ending is not none }
   claim @budget == old @budget
   claim if succeeds and result is some(node) {
     not (old self).has_requested(node)
@@ -200,6 +203,18 @@ pub fn Survey.answer(edit self, node: Node, neighbors: [Node], traits: [Text] = 
   claim succeeds == ((old self).pending() == node)
   claim if fails { identical(self, old self) } else { @pending() is none }
   claim @budget == old @budget and @lookups() == (old self).lookups()
+  claim if succeeds {
+    every to: Node {
+      @chart.has_link(node, to) == (to != node and neighbors.has(to))
+    }
+  }
+
+  claim every from: Node {
+    every to: Node {
+      from == node or @chart.has_link(from, to) == (old @chart).has_link(from, to)
+    }
+  }
+
   claim every other: Node { @has_requested(other) == (old self).has_requested(other) }
 
   request = @request else fail :not_requested
@@ -217,6 +232,16 @@ pub fn Survey.answer(edit self, node: Node, neighbors: [Node], traits: [Text] = 
 
 // Can be called at any time, and takes time in proportion to the links and steps so far.
 pub fn Survey.report(self) -> Report<Node> {
+  claim every link in result.one_way_links { @chart.runs_one_way(link.from, link.to) }
+  claim every from: Node {
+    every to: Node {
+      if @chart.runs_one_way(from, to) { result.one_way_links.has(Link { from, to }) }
+    }
+  }
+
+  claim if result.size is :estimated(_) { result.repeats >= @options.min_repeats }
+  claim if result.size is :withheld { result.repeats < @options.min_repeats }
+
   one_way_links = @chart.one_way_links()
   if @chart.listings.size < @starts.size {
     return Report { shares: none, size: :withheld, repeats: 0, groups: @starts.size, one_way_links }

@@ -2,7 +2,7 @@
 import ./graphwalk { Options, Survey }
 
 // Anything that a caller can do to a survey, in turn or out of it.
-pub type Call<Node: Key + Copy + Owned> = next(Int) | answer(Node, List<Node>, List<Text>)
+pub type Call<Node: Key + Copy + Owned> = next(List<Int>) | answer(Node, List<Node>, List<Text>)
 
 // Makes any calls on a new survey, and returns every node that it asked for.
 pub fn requests<Node: Key + Copy + Owned>(
@@ -26,8 +26,9 @@ pub fn requests<Node: Key + Copy + Owned>(
     }
 
     match call {
-      :next(number) => {
-        request = survey.next(_ => number) catch _ { continue }
+      :next(numbers) => {
+        var unused = copy numbers
+        request = survey.next(_ => unused.pop() else 0) catch _ { continue }
         if request is some(node) { asked.push(node) }
       }
       :answer(node, neighbors, traits) => survey.answer(node, neighbors, traits) catch _ {}
@@ -35,4 +36,27 @@ pub fn requests<Node: Key + Copy + Owned>(
   }
 
   asked
+}
+
+// A generic function is proved for the types that something calls it with.
+pub fn with_texts(
+  starts: [Text],
+  budget: Size,
+  options: Options,
+  calls: [Call<Text>],
+  survey: Survey<Text>,
+) {
+  _ = requests(starts, budget, options, calls)
+  _ = survey.report()
+}
+
+pub fn with_ints(
+  starts: [Int],
+  budget: Size,
+  options: Options,
+  calls: [Call<Int>],
+  survey: Survey<Int>,
+) {
+  _ = requests(starts, budget, options, calls)
+  _ = survey.report()
 }

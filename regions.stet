@@ -79,6 +79,13 @@ pub fn fewest_repeats(regions: [Region]) -> Int? {
 }
 
 pub fn total_size(regions: [Region], min_repeats: Int) -> GraphSize {
+  // However many repeats one region has, they don't make up for another's.
+  claim every region in regions {
+    if region.sample is some(sample) and sample.repeats() < min_repeats { result is :withheld }
+  }
+
+  claim (result is :exact(_)) == regions.all(region => region.sample is none)
+
   repeats = fewest_repeats(regions) else return :exact(regions.sum(region => region.places.size))
   if repeats < min_repeats { return :withheld }
   :estimated(regions.sum(region => region.node_count()))

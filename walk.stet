@@ -67,6 +67,17 @@ pub fn Walk.step<Node: Key + Copy + Owned>(
   walker: Int,
   target: Int,
 ) {
+  claim @steps == old @steps + 1
+  claim @place_of(walker)
+    == if chart.has_link(
+      chart.listings.key_at(target),
+      chart.listings.key_at((old self).place_of(walker)),
+    ) {
+      target
+    } else {
+      (old self).place_of(walker)
+    }
+
   here = @place_of(walker)
   @visit(chart, walker, if chart.lists(target, here) { target } else { here })
   @steps += 1
