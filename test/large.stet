@@ -1,0 +1,72 @@
+// Runs surveys at sizes that the tests don't reach, and prints how long each took.
+import graphwalk { Ending, Report, Survey }
+import random
+
+const huge = 200_000_000
+
+data Wrong { what: Text }
+
+fn run(
+  name: Str,
+  starts: [Int],
+  budget: Int,
+  ending: Ending,
+  neighbors: fn(Int) -> List<Int>,
+) -> Report<Int> {
+  began = Clock.monotonic()
+  var survey = Survey<Int>.new(starts, budget), rng = random.new(1)
+  while survey.next(n => rng.below(n)) is some(node) { survey.answer(node, neighbors(node)) }
+  if survey.ending != ending { fail Wrong { what: "the ending of {name}" } }
+
+  report = survey.report()
+  Console.print("{name}: {survey.lookups()} lookups, {report.size}, {Clock.monotonic() - began}")
+  report
+}
+
+// A graph that's never stored. Each stride links a node to the one that far ahead, half of the
+// time.
+fn scattered(node: Int, strides: [Int]) -> List<Int> {
+  var neighbors = List<Int>()
+  for stride in strides {
+    behind = (node - stride).floor_mod(huge)
+    if has_stride(node, stride) { neighbors.push((node + stride) % huge) }
+    if has_stride(behind, stride) { neighbors.push(behind) }
+  }
+
+  neighbors
+}
+
+fn has_stride(node: Int, stride: Int) -> Bool {
+  var rng = random.stream(stride, node)
+  rng.chance(0.5)
+}
+
+fn main() {
+  var rng = random.new(2)
+  strides = List.filled_by(16, _ => 1 + rng.below(huge - 1))
+  for start_count in [8, 20_000] {
+    starts = List.filled_by(start_count, _ => rng.below(huge))
+    report =
+      run("{start_count} starts", starts, 500_000, :budget_spent, node => scattered(node, strides))
+    if not (report.size is :estimated(size) and (size / F64(huge)).is_near(1.0, 0.2)) {
+      fail Wrong { what: "the size" }
+    }
+
+    if not (report.shares is some(shares) and shares.mean_links().is_near(16.0, 0.1)) {
+      fail Wrong { what: "the mean link count" }
+    }
+  }
+
+  leaves = 100_000
+  star = run("star", [0], Int.max_value(), :explored, node => if node == 0 {
+    List.filled_by(leaves, i => i + 1)
+  } else {
+    [0]
+  })
+
+  if star.size != :exact(leaves + 1) { fail Wrong { what: "the star's size" } }
+
+  // Walkers on an endless line mostly retrace their steps, so this runs to the step limit.
+  line = run("line", [0, huge], 50_000, :step_limit, node => [node - 1, node + 1])
+  if line.groups != 2 { fail Wrong { what: "the line's groups" } }
+}
