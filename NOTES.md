@@ -3,7 +3,7 @@
 ## Open questions about the spec
 - **What does a walker do at a one-way link?** The spec only says to report it. Here the walker stays where it is and the walk goes on, so "the reachable part" is what two-way links join to the starting nodes.
 - **Does a one-way link add to a node's link count?** Here it does, for the node that lists it. Leaving it out would take a lookup of every neighbor.
-- **How many repeat encounters are enough?** Here, 30 different nodes that were each visited by walkers from different starts, or by different walkers if there's just one start. The caller can change the number.
+- **How many repeat encounters are enough?** Here, 30 different nodes that were each visited by walkers from different starts, or by different walkers where there's just one start to go by. One start's walkers can't tell a tight cluster from the whole graph, so README.md warns of that. The caller can change the number.
 - **Is the size withheld when every reachable node has been looked up?** Here it isn't, however few the repeats were. It's then a count and not an estimate, and is marked as exact.
 
 ## Rules that must always hold
@@ -14,3 +14,14 @@
 5. A well-linked node counts for no more than any other.
 6. I get no size estimate until there have been enough repeat encounters.
 7. The survey ends, whatever the graph and the random numbers are.
+
+## Other rules that a user would notice
+- A start, a neighbor or a trait that's given twice counts once, and a node's link to itself is ignored.
+- The starts are looked up first, in the order given.
+- A request counts against the budget when it's made, whether or not it's answered.
+- The first tenth of each walker's trail isn't counted, or the first half where all of a region's walkers share one start.
+- A region is a part of the graph that's measured by itself: one that's fully explored, one with 30 repeat encounters for each of its walkers, or all the rest together.
+- Repeats are counted within each region, so a region with one start counts them between that start's walkers. The size is withheld if any unfinished region has too few, and `repeats` is the lowest count.
+- An estimated size is never less than the number of nodes that are known to be reachable.
+- While the size is withheld, regions are weighed against each other by the rough sizes that their few repeats suggest.
+- Once nothing is left to explore, the survey ends without spending the rest of its budget, and the shares are exact.

@@ -30,7 +30,7 @@ pub data Options {
   steps_per_lookup: Positive = 100,
 
   // The size is withheld until there are this many repeat encounters. One is a node that was
-  // visited by walkers from different starts, or by different walkers if there's just one start.
+  // visited by walkers from different starts, or by different walkers in a region with one start.
   min_repeats: Positive = 30,
 }
 
@@ -92,6 +92,8 @@ pub unique type Survey<Node: Key + Copy + Owned> {
 }
   claim @lookups() <= @budget and @starts.size <= @budget
   claim if @request is some(request) { not @chart.listings.has(request.node) }
+
+  // The starts are requested in order, which is why the next one can't have been requested yet.
   claim every at in 0..min(@chart.listings.size, @starts.size) {
     @chart.listings.key_at(at) == @starts.key_at(at)
   }
