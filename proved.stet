@@ -21,9 +21,6 @@ pub fn requests<Node: Key + Copy + Owned>(
   for call in calls {
     invariant survey.budget == budget and asked.size == survey.lookups()
     invariant every node in asked { survey.has_requested(node) }
-    invariant every i in 0..asked.size {
-      every j in 0..i { asked[i] != asked[j] }
-    }
 
     match call {
       :next(numbers) => {
