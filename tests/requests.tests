@@ -1,4 +1,4 @@
-import graphwalk { Options, Survey }
+import graphwalk { Options, Problem, Survey }
 import ./graphs { SmallNode, Strand }
 
 test "a survey needs a start, and a budget that covers each different one" {
@@ -114,4 +114,9 @@ test "walkers in a small, dense piece don't use up the others' steps" {
   var survey = Survey<Int>.new([500, 1000], 100)
   _ = graph.answer_all(edit survey, 1)
   expect survey.ending == :budget_spent
+}
+
+test "a problem's message has the number that it's about" {
+  expect "{Problem.budget_too_small(3)}" == "the budget must be at least 3, to look up each start"
+  expect "{Problem.bad_random_number(-1)}" == "the random number -1 is outside the range asked for"
 }

@@ -1,0 +1,42 @@
+import graphwalk { Options, Survey }
+import ./graphs
+
+// Every start has one link, so the first step has one choice for each walker.
+fn walker_count(take survey: Survey<Int>) -> Int {
+  var choices = 0
+  while survey.next(n => {
+    choices = n
+    0
+  }) is some(node) and choices == 0 {
+    survey.answer(node, [-1])
+  }
+
+  choices
+}
+
+test "the options' defaults are those in README.md" {
+  expect Options {} == Options { min_walkers: 8, min_repeats: 30, steps_per_lookup: 100 }
+}
+
+test "by default there are at least 8 walkers, shared equally among the different starts" {
+  expect walker_count(Survey<Int>.new([0], 10)) == 8
+  expect walker_count(Survey<Int>.new([0, 1, 2, 0], 10)) == 9
+}
+
+test "the caller can ask for fewer walkers, or for more" {
+  min_walkers = each(2, 50)
+  expect walker_count(Survey<Int>.new([0], 10, Options { min_walkers })) == min_walkers
+}
+
+test "by default, trapped walkers get 100 steps for each lookup in the budget" {
+  graph = graphs.path(10)
+  var survey = Survey<Int>.new([0], 7), draws = 0
+  while survey.next(_ => {
+    draws += 1
+    0
+  }) is some(node) {
+    survey.answer(node, graph.links[node])
+  }
+
+  expect survey.ending == :step_limit and draws == 700
+}
