@@ -246,7 +246,10 @@ pub fn Survey.report(self) -> Report<Node> {
 
   one_way_links = @chart.one_way_links()
   if @chart.listings.size < @starts.size {
-    return Report { shares: none, size: :withheld, repeats: 0, groups: @starts.size, one_way_links }
+    // A start that's still to be looked up isn't known to be joined to any other.
+    answered = @chart.listings.size
+    groups = @chart.pieces(answered).size + @starts.size - answered
+    return Report { shares: none, size: :withheld, repeats: 0, groups, one_way_links }
   }
 
   pieces = @chart.pieces(@starts.size)

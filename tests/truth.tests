@@ -1,0 +1,117 @@
+// Compares a survey with a plain search of the graph, after every call and at every budget.
+import graphwalk { Options, Report, Survey }
+import random
+import ./graphs { Graph, SmallNode, Strand }
+
+// The graph as far as these nodes' answers show it.
+fn revealed(graph: Graph, answered: [Int]) -> Graph {
+  var known = Graph.new(graph.links.size)
+  for node in answered { known.links[node] = graph.links[node] }
+  known
+}
+
+fn is_explored(graph: Graph, starts: [Int], answered: [Int]) -> Bool {
+  graph.reachable(starts)
+    .all(node => answered.has(node) and graph.links[node].all(to => answered.has(to)))
+}
+
+fn check_report(report: Report<Int>, graph: Graph, starts: [Int], answered: [Int]) {
+  known = revealed(graph, answered)
+  expect report.groups == Set.of(starts.map(start => known.reachable([start]).keys().sorted())).size
+
+  reachable = graph.reachable(starts)
+  if is_explored(graph, starts, answered) {
+    expect report.size == :exact(reachable.size) and report.repeats == 0
+    expect report.shares is some(shares)
+      and reachable.all(node => shares.of_trait("node {node}") == 1.0 / F64(reachable.size))
+  } else {
+    expect report.size is not :exact(_)
+  }
+
+  if report.size is :estimated(nodes) { expect nodes >= F64(known.reachable(starts).size) }
+  if report.shares is some(shares) {
+    expect shares.of_trait("any") == 1.0
+    expect answered.all(node => reachable.has(node) or not shares.traits.has("node {node}"))
+  }
+}
+
+fn check_survey(graph: Graph, starts: [Int], budget: Int, steps_per_lookup: Int, seed: Int) {
+  var survey = Survey<Int>.new(starts, budget, Options { steps_per_lookup, min_repeats: 1 })
+  var rng = random.new(seed), answered = List<Int>(), draws = 0
+  check_report(survey.report(), graph, starts, answered)
+  while survey.next(n => {
+    draws += 1
+    rng.below(n)
+  }) is some(node) {
+    expect survey.ending is none and not is_explored(graph, starts, answered)
+    check_report(survey.report(), graph, starts, answered)
+    survey.answer(node, graph.links[node], graph.traits(node))
+    answered.push(node)
+    check_report(survey.report(), graph, starts, answered)
+  }
+
+  report = survey.report()
+  check_report(report, graph, starts, answered)
+  expect draws <= budget * steps_per_lookup
+  if is_explored(graph, starts, answered) {
+    expect survey.ending == :explored
+  } else if answered.size == budget {
+    expect survey.ending == :budget_spent
+  } else {
+    expect survey.ending == :step_limit and draws == budget * steps_per_lookup
+  }
+
+  ending = survey.ending
+  expect survey.next(_ => panic("a survey that has ended draws no numbers")) is none
+  expect survey.ending == ending and survey.report() == report
+}
+
+// With many more strands than nodes, nearly every tangle would be in one piece.
+type FewStrands = List<Strand> where it.size <= 12
+type Starts = List<SmallNode> where 1 <= it.size <= 4
+
+test "every report and ending is true of the graph" (
+  strands: FewStrands,
+  starts: Starts,
+  seed: Int,
+) {
+  for budget in Set.of(starts).size..=8 {
+    for steps_per_lookup in [1, 100] {
+      check_survey(
+        graphs.tangle(strands),
+        starts.map(start => Int(start)),
+        budget,
+        steps_per_lookup,
+        seed,
+      )
+    }
+  }
+}
+
+test "every report and ending is true of each graph of three nodes" {
+  var graph = Graph.new(3)
+  for from in 0..3 {
+    for to in 0..3 {
+      if from != to and each(false, true) { graph.links[from].push(to) }
+    }
+  }
+
+  for start_count in 1..=3 {
+    for budget in start_count..=4 {
+      check_survey(graph, List.filled_by(start_count, node => node), budget, 1, budget)
+    }
+  }
+}
+
+test "a size isn't exact while the far end of a path is unseen" {
+  check_survey(graphs.path(9), [0], each(1..=9), 100, 1)
+}
+
+test "starts that are known to be joined are one group, even while another is to be looked up" {
+  var survey = Survey<Int>.new([0, 1, 2], 5)
+  for (node, neighbor, groups) in [(0, 1, 3), (1, 0, 2), (2, 3, 2)] {
+    expect survey.next(_ => 0) == node
+    survey.answer(node, [neighbor])
+    expect survey.report().groups == groups
+  }
+}
