@@ -41,3 +41,10 @@ test "the node count is what going through every pair of visits gives" (teams: L
   sample = sample_of(teams.map(places => places.map(place => Int(place))))
   expect sample.node_count().is_near(F64(twelfths) / 12.0 / F64(max(matches, 2)), 1e-9)
 }
+
+test "nodes that are visited in proportion to their link counts get equal weights" {
+  sample = sample_of(List.filled_by(4, place => List.filled(25 * (place + 1), place)))
+  nodes = sample.weighted_nodes(staircase(), 12.0)
+  expect nodes.map(node => node.place) == [0, 1, 2, 3]
+  expect nodes.all(node => node.weight.is_near(3.0, 1e-12))
+}
