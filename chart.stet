@@ -1,4 +1,5 @@
 // What the lookups have revealed of the graph so far.
+part proofs/chart
 
 // The answer to one lookup. The neighbors keep the order that they were given in.
 pub data Listing<Node: Key + Copy + Owned> { neighbors: Set<Node>, traits: Set<Text> }
@@ -74,38 +75,119 @@ pub data Piece { places: List<Int>, starts: List<Int>, is_complete: Bool }
 
 // Returns the pieces that hold the starting nodes, which are at the first `start_count` places.
 pub fn Chart.pieces(self, start_count: Size) -> List<Piece> {
+  require start_count <= @listings.size
+  claim every start in 0..start_count {
+    any piece in result { piece.starts.has(start) }
+  }
+
+  claim every piece in result { @is_piece(piece, start_count) }
+  claim result.sum(piece => piece.places.size) == @reached_count(start_count)
+  claim result.size == @group_count(start_count)
+
   var pieces = List<Piece>(), is_reached = List.filled(@listings.size, false)
   for start in 0..start_count {
-    if is_reached[start] { continue }
-    is_reached[start] = true
-
-    var places: List<Int> = [start], done = 0, is_complete = true
-    while done < places.size {
-      decreases places.size - done + is_reached.count(reached => not reached)
-
-      place = places[done]
-      done += 1
-      spec most = places.size + is_reached.count(reached => not reached)
-      for neighbor in @listings.value_at(place).neighbors {
-        invariant places.size + is_reached.count(reached => not reached) == most
-
-        other = @listings.position(neighbor) else {
-          is_complete = false
-          continue
-        }
-
-        if not is_reached[other] and @lists(other, place) {
-          is_reached[other] = true
-          places.push(other)
-        }
+    invariant is_reached.size == @listings.size
+    invariant every place in 0..@listings.size { is_reached[place] == @reaches(start, place) }
+    invariant every earlier in 0..start_count {
+      if is_reached[earlier] {
+        any piece in pieces { piece.starts.has(earlier) }
       }
     }
 
-    starts = places.filter(place => place < start_count)
-    pieces.push(Piece { places, starts, is_complete })
+    invariant every earlier in 0..start { is_reached[earlier] }
+    invariant every piece in pieces { @is_piece(piece, start_count) }
+    invariant pieces.sum(piece => piece.places.size) == is_reached.count(reached => reached)
+    invariant pieces.size == @group_count(start)
+
+    proof @reaches_all_or_none(start, start)
+    if is_reached[start] { continue }
+    pieces.push(@piece_from(start, start_count, edit is_reached))
   }
 
+  prove is_reached == range_list(0, @listings.size).map(place => @reaches(start_count, place))
   pieces
+}
+
+// Finds the piece that holds `start`, and marks its places as reached.
+fn Chart.piece_from(self, start: Int, start_count: Size, edit is_reached: List<Bool>) -> Piece {
+  proved require 0 <= start < start_count <= @listings.size and is_reached.size == @listings.size
+  proved require every place in 0..@listings.size {
+    not (is_reached[place] and @joins_places(start, place))
+  }
+
+  claim @is_piece(result, start_count)
+  claim every other in 0..start_count { result.starts.has(other) == @joins_places(start, other) }
+  claim is_reached.size == @listings.size
+  claim every place in 0..@listings.size {
+    is_reached[place] == ((old is_reached)[place] or @joins_places(start, place))
+  }
+
+  claim is_reached.count(reached => reached)
+    == (old is_reached).count(reached => reached) + result.places.size
+
+  proof @joins_itself(@listings.key_at(start))
+  is_reached[start] = true
+
+  var places: List<Int> = [start], done = 0, is_complete = true
+  while done < places.size {
+    decreases is_reached.size - is_reached.count(reached => reached) + places.size - done
+    invariant @is_search(start, places, old is_reached, is_reached)
+    invariant every place in places[..done] {
+      every other in 0..@listings.size {
+        if @links_places(place, other) { places.has(other) }
+      }
+    }
+
+    invariant is_complete
+      == every place in places[..done] { @is_surrounded(@listings.key_at(place)) }
+
+    place = places[done]
+    done += 1
+    spec found = places
+    spec was_complete = is_complete
+    spec node = @listings.key_at(place)
+    neighbors = @listings.value_at(place).neighbors
+    for neighbor in neighbors {
+      invariant @is_search(start, places, old is_reached, is_reached) and found.is_prefix_of(places)
+      invariant every other in 0..@listings.size {
+        if @links_places(place, other) and not _rest.has(@listings.key_at(other)) {
+          places.has(other)
+        }
+      }
+
+      invariant if is_complete {
+        was_complete and every to: Node {
+          if @has_link(node, to) and not _rest.has(to) { @listings.has(to) }
+        }
+      } else {
+        not (was_complete and @is_surrounded(node))
+      }
+
+      other = @listings.position(neighbor) else {
+        is_complete = false
+        continue
+      }
+
+      proof if @links_places(place, other) {
+        @joins_one_further(@listings.key_at(start), node, neighbor)
+      }
+
+      if not is_reached[other] and @lists(other, place) {
+        is_reached[other] = true
+        places.push(other)
+      }
+    }
+  }
+
+  starts = places.filter(place => place < start_count)
+  piece = Piece { places, starts, is_complete }
+  proof @search_finds_all(start, piece.places)
+  prove @is_piece_of(piece, start)
+  prove every other in piece.starts { @is_piece_of(piece, other) } by {
+    @joins_the_same(@listings.key_at(start), @listings.key_at(other))
+  }
+
+  piece
 }
 
 // Whether `from` was looked up, and its answer had `to` as a neighbor.
@@ -115,4 +197,69 @@ pub spec fn Chart.has_link(self, from: Node, to: Node) -> Bool {
 
 pub spec fn Chart.runs_one_way(self, from: Node, to: Node) -> Bool {
   @has_link(from, to) and @listings.has(to) and not @has_link(to, from)
+}
+
+pub spec fn Chart.runs_both_ways(self, a: Node, b: Node) -> Bool {
+  @has_link(a, b) and @has_link(b, a)
+}
+
+pub spec data Route<Node: Key + Copy + Owned> { nodes: List<Node> }
+
+pub spec fn Chart.is_route(self, route: Route<Node>, from: Node, to: Node) -> Bool {
+  nodes = route.nodes
+  nodes.size > 0
+    and nodes[0] == from
+    and nodes[nodes.size - 1] == to
+    and every i in 1..nodes.size { @runs_both_ways(nodes[i - 1], nodes[i]) }
+}
+
+// Whether two-way links lead from one node to the other. Every node is joined to itself.
+pub spec fn Chart.joins(self, from: Node, to: Node) -> Bool {
+  opaque
+  any route: Route<Node> { @is_route(route, from, to) }
+}
+
+pub spec fn Chart.has_place(self, place: Int) -> Bool { 0 <= place < @listings.size }
+
+pub spec fn Chart.joins_places(self, from: Int, to: Int) -> Bool {
+  @has_place(from) and @has_place(to) and @joins(@listings.key_at(from), @listings.key_at(to))
+}
+
+// Whether two-way links join a place to one of the starts, which are the first `start_count`.
+pub spec fn Chart.reaches(self, start_count: Int, place: Int) -> Bool {
+  any start in 0..start_count { @joins_places(start, place) }
+}
+
+pub spec fn Chart.reached_count(self, start_count: Int) -> Int {
+  range_list(0, @listings.size).count(place => @reaches(start_count, place))
+}
+
+// How many of the starts aren't joined to an earlier one.
+pub spec fn Chart.group_count(self, start_count: Int) -> Int {
+  range_list(0, start_count).count(start => not @reaches(start, start))
+}
+
+// Whether all of a node's neighbors have been looked up.
+pub spec fn Chart.is_surrounded(self, node: Node) -> Bool {
+  every to: Node {
+    if @has_link(node, to) { @listings.has(to) }
+  }
+}
+
+// Whether no lookup could join another node to this place.
+pub spec fn Chart.is_explored_from(self, place: Int) -> Bool {
+  @has_place(place) and every node: Node {
+    if @joins(@listings.key_at(place), node) { @is_surrounded(node) }
+  }
+}
+
+pub spec fn Chart.is_piece_of(self, piece: Piece, start: Int) -> Bool {
+  (every place: Int { piece.places.has(place) == @joins_places(start, place) })
+    and piece.is_complete == @is_explored_from(start)
+}
+
+pub spec fn Chart.is_piece(self, piece: Piece, start_count: Int) -> Bool {
+  opaque
+  piece.starts.size > 0
+    and every start in piece.starts { 0 <= start < start_count and @is_piece_of(piece, start) }
 }

@@ -1,0 +1,132 @@
+// Lemmas about which nodes are joined.
+part of chart
+
+pub proof fn Chart.joins_itself(self, node: Node) {
+  claim @joins(node, node)
+
+  prove @is_route(Route<Node> { nodes: [node] }, node, node)
+}
+
+pub proof fn Chart.joins_one_further(self, from: Node, via: Node, to: Node) {
+  require @joins(from, via), @runs_both_ways(via, to)
+  claim @joins(from, to)
+
+  unfold @joins(from, via)
+  prove every route: Route<Node> {
+    if @is_route(route, from, via) { @joins(from, to) }
+  } by {
+    prove @is_route(Route<Node> { nodes: route.nodes + [to] }, from, to)
+  }
+}
+
+// What holds at one node, and carries across each two-way link, holds at all that are joined to it.
+proof fn Chart.spreads(self, from: Node, holds: fn(Node) -> Bool) {
+  require holds(from)
+  require every a: Node {
+    every b: Node {
+      if holds(a) and @runs_both_ways(a, b) { holds(b) }
+    }
+  }
+
+  claim every to: Node {
+    if @joins(from, to) { holds(to) }
+  } by {
+    unfold @joins(from, to)
+    prove every route: Route<Node> {
+      if @is_route(route, from, to) { holds(to) }
+    } by {
+      prove every i in 0..route.nodes.size { holds(route.nodes[i]) }
+    }
+  }
+}
+
+proof fn Chart.joins_onward(self, from: Node, via: Node) {
+  require @joins(from, via)
+  claim every to: Node {
+    if @joins(via, to) { @joins(from, to) }
+  }
+
+  prove every a: Node {
+    every b: Node {
+      if @joins(from, a) and @runs_both_ways(a, b) { @joins(from, b) }
+    }
+  } by {
+    @joins_one_further(from, a, b)
+  }
+
+  @spreads(via, node => @joins(from, node))
+}
+
+proof fn Chart.joins_the_same(self, one: Node, other: Node) {
+  require @joins(one, other)
+  claim every node: Node { @joins(one, node) == @joins(other, node) }
+
+  @joins_itself(one)
+  prove every a: Node {
+    every b: Node {
+      if @joins(a, one) and @runs_both_ways(a, b) { @joins(b, one) }
+    }
+  } by {
+    @joins_itself(b)
+    @joins_one_further(b, b, a)
+    @joins_onward(b, a)
+  }
+
+  @spreads(one, node => @joins(node, one))
+  @joins_onward(one, other)
+  @joins_onward(other, one)
+}
+
+proof fn Chart.reaches_all_or_none(self, start_count: Int, place: Int) {
+  claim every other in 0..@listings.size {
+    if @joins_places(place, other) { @reaches(start_count, other) == @reaches(start_count, place) }
+  } by {
+    @joins_itself(@listings.key_at(place))
+    @joins_the_same(@listings.key_at(place), @listings.key_at(other))
+    prove every start in 0..start_count {
+      @joins_places(start, place) == @joins_places(start, other)
+    } by {
+      if @joins_places(start, place) {
+        @joins_onward(@listings.key_at(start), @listings.key_at(place))
+      }
+
+      if @joins_places(start, other) {
+        @joins_onward(@listings.key_at(start), @listings.key_at(other))
+      }
+    }
+  }
+}
+
+spec fn Chart.links_places(self, a: Int, b: Int) -> Bool {
+  @has_place(a) and @has_place(b) and @runs_both_ways(@listings.key_at(a), @listings.key_at(b))
+}
+
+// A search from `start` has found only places that are joined to it, and has marked each one once.
+spec fn Chart.is_search(self, start: Int, places: [Int], before: [Bool], marks: [Bool]) -> Bool {
+  marks.size == @listings.size
+    and before.size == @listings.size
+    and places.has(start)
+    and (every place in places { @joins_places(start, place) })
+    and (every place in 0..marks.size { marks[place] == (before[place] or places.has(place)) })
+    and marks.count(reached => reached) == before.count(reached => reached) + places.size
+}
+
+proof fn Chart.search_finds_all(self, start: Int, places: [Int]) {
+  require places.has(start),
+    @has_place(start),
+    every place in places { @joins_places(start, place) }
+  require every place in places {
+    every other in 0..@listings.size {
+      if @links_places(place, other) { places.has(other) }
+    }
+  }
+
+  claim every place: Int { places.has(place) == @joins_places(start, place) }
+  claim @is_explored_from(start)
+    == every place in places { @is_surrounded(@listings.key_at(place)) }
+
+  @spreads(
+    @listings.key_at(start),
+    node => @listings.position(node) is some(place) and places.has(place),
+  )
+}
