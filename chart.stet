@@ -83,6 +83,7 @@ pub fn Chart.pieces(self, start_count: Size) -> List<Piece> {
   claim every piece in result { @is_piece(piece, start_count) }
   claim result.sum(piece => piece.places.size) == @reached_count(start_count)
   claim result.size == @group_count(start_count)
+  claim result.all(piece => piece.is_complete) == @is_explored(start_count)
 
   var pieces = List<Piece>(), is_reached = List.filled(@listings.size, false)
   for start in 0..start_count {
@@ -105,6 +106,7 @@ pub fn Chart.pieces(self, start_count: Size) -> List<Piece> {
   }
 
   prove is_reached == range_list(0, @listings.size).map(place => @reaches(start_count, place))
+  proof @all_complete_when_explored(pieces, start_count)
   pieces
 }
 
@@ -251,6 +253,10 @@ pub spec fn Chart.is_explored_from(self, place: Int) -> Bool {
   @has_place(place) and every node: Node {
     if @joins(@listings.key_at(place), node) { @is_surrounded(node) }
   }
+}
+
+pub spec fn Chart.is_explored(self, start_count: Int) -> Bool {
+  every start in 0..start_count { @is_explored_from(start) }
 }
 
 pub spec fn Chart.is_piece_of(self, piece: Piece, start: Int) -> Bool {

@@ -243,12 +243,19 @@ pub fn Survey.report(self) -> Report<Node> {
 
   claim if result.size is :estimated(_) { result.repeats >= @options.min_repeats }
   claim if result.size is :withheld { result.repeats < @options.min_repeats }
+  claim (result.size is :exact(_)) == @is_explored()
+  claim if result.size is :exact(count) { count == @chart.reached_count(@starts.size) }
+  claim result.groups == @chart.group_count(@starts.size)
 
   one_way_links = @chart.one_way_links()
   if @chart.listings.size < @starts.size {
     // A start that's still to be looked up isn't known to be joined to any other.
     answered = @chart.listings.size
     groups = @chart.pieces(answered).size + @starts.size - answered
+    prove every count in answered..@starts.size + 1 {
+      @chart.group_count(count) == @chart.group_count(answered) + count - answered
+    }
+
     return Report { shares: none, size: :withheld, repeats: 0, groups, one_way_links }
   }
 
@@ -271,3 +278,7 @@ pub fn Survey.report(self) -> Report<Node> {
 pub spec fn Survey.has_requested(self, node: Node) -> Bool {
   @chart.listings.has(node) or @pending() == node
 }
+
+// Whether the starts, each node that's joined to them and all of their neighbors have been looked
+// up. It's only for claims.
+pub spec fn Survey.is_explored(self) -> Bool { @chart.is_explored(@starts.size) }

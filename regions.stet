@@ -23,8 +23,18 @@ pub fn of<Node: Key + Copy + Owned>(
   walk: Walk,
   pieces: [Piece],
 ) -> List<Region> {
+  proved require every piece in pieces { piece.starts.size > 0 }
+  claim result.all(region => region.sample is none) == pieces.all(piece => piece.is_complete)
+  claim result.sum(region => region.places.size) == pieces.sum(piece => piece.places.size)
+
   var regions = List<Region>(), other_places = List<Int>(), other_starts = List<Int>()
-  for piece in pieces {
+  for at, piece in pieces {
+    invariant (other_starts.is_empty() and regions.all(region => region.sample is none))
+      == pieces[..at].all(done => done.is_complete)
+    invariant regions.sum(region => region.places.size) + other_places.size
+      == pieces[..at].sum(done => done.places.size)
+    invariant if other_starts.is_empty() { other_places.is_empty() }
+
     if piece.is_complete {
       regions.push(Region { places: piece.places, sample: none })
       continue
@@ -85,6 +95,7 @@ pub fn total_size(regions: [Region], min_repeats: Int) -> GraphSize {
   }
 
   claim (result is :exact(_)) == regions.all(region => region.sample is none)
+  claim if result is :exact(count) { count == regions.sum(region => region.places.size) }
 
   repeats = fewest_repeats(regions) else return :exact(regions.sum(region => region.places.size))
   if repeats < min_repeats { return :withheld }

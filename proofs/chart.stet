@@ -130,3 +130,17 @@ proof fn Chart.search_finds_all(self, start: Int, places: [Int]) {
     node => @listings.position(node) is some(place) and places.has(place),
   )
 }
+
+proof fn Chart.all_complete_when_explored(self, pieces: [Piece], start_count: Int) {
+  require every start in 0..start_count {
+    any piece in pieces { piece.starts.has(start) }
+  }
+
+  require every piece in pieces { @is_piece(piece, start_count) }
+  claim pieces.all(piece => piece.is_complete) == @is_explored(start_count)
+
+  prove every piece in pieces { piece.is_complete or not @is_explored(start_count) } by {
+    unfold @is_piece(piece, start_count)
+    prove @is_piece_of(piece, piece.starts[0])
+  }
+}
