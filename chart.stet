@@ -23,6 +23,14 @@ pub fn Chart.add(edit self, node: Node, neighbors: [Node], traits: [Text]) -> In
     }
   }
 
+  claim every from: Int {
+    every to: Int {
+      if (old self).joins_places(from, to) { @joins_places(from, to) }
+    }
+  } by {
+    @stays_joined(old self, @listings.key_at(from))
+  }
+
   var others = Set.of(neighbors)
   others.retain(neighbor => neighbor != node)
   @listings[node] = Listing { neighbors: others, traits: Set.of(traits) }
@@ -223,6 +231,10 @@ pub spec fn Chart.joins(self, from: Node, to: Node) -> Bool {
 
 pub spec fn Chart.has_place(self, place: Int) -> Bool { 0 <= place < @listings.size }
 
+pub spec fn Chart.links_places(self, a: Int, b: Int) -> Bool {
+  @has_place(a) and @has_place(b) and @runs_both_ways(@listings.key_at(a), @listings.key_at(b))
+}
+
 pub spec fn Chart.joins_places(self, from: Int, to: Int) -> Bool {
   @has_place(from) and @has_place(to) and @joins(@listings.key_at(from), @listings.key_at(to))
 }
@@ -268,4 +280,13 @@ pub spec fn Chart.is_piece(self, piece: Piece, start_count: Int) -> Bool {
   opaque
   piece.starts.size > 0
     and every start in piece.starts { 0 <= start < start_count and @is_piece_of(piece, start) }
+}
+
+// Whether this chart has all of another's answers, and perhaps more.
+pub spec fn Chart.extends(self, earlier: Chart<Node>) -> Bool {
+  every node: Node {
+    if earlier.listings.has(node) {
+      @listings.has(node) and every to: Node { @has_link(node, to) == earlier.has_link(node, to) }
+    }
+  }
 }

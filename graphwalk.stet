@@ -101,6 +101,15 @@ pub unique type Survey<Node: Key + Copy + Owned> {
     request.node == @starts.key_at(@chart.listings.size)
   }
 
+  // Walkers keep to what's reachable, and a walker's request is for one of its own neighbors.
+  claim @walk.start_count == @starts.size and @walk.is_within_reach(@chart)
+  claim if @request is some(request) {
+    (request.walker is none) == (@chart.listings.size < @starts.size)
+  }
+  claim if @request is some(request) and request.walker is some(walker) {
+    @walk.can_try(@chart, walker, request.node)
+  }
+
 // A start that's given twice counts once. Looking up the starts comes out of the budget.
 pub fn Survey.new(starts: [Node], budget: Int, options: Options = Options {}) -> Survey<Node>
     fails Problem {
@@ -223,9 +232,11 @@ pub fn Survey.answer(edit self, node: Node, neighbors: [Node], traits: [Text] = 
   if request.node != node { fail :not_requested }
 
   place = @chart.add(node, neighbors, traits)
+  prove @walk.is_within_reach(@chart)
   if request.walker is some(walker) {
     @walk.step(@chart, walker, place)
   } else {
+    proof @chart.reaches_a_start(@starts.size, place)
     for walker in @walk.walkers_of([place]) { @walk.visit(@chart, walker, place) }
   }
 

@@ -10,7 +10,7 @@ pub type Walk {
   pub readonly steps: Int,
 
   // Walkers are dealt to the starts in turn.
-  start_count: Size,
+  pub readonly start_count: Size,
 
   // A walker holds a ticket for each link of the node that it stands on.
   lottery: Lottery,
@@ -22,6 +22,8 @@ pub data Move<Node: Key + Copy + Owned> { walker: Int, target: Node }
 // Each start gets the same number of walkers, which is the fewest that make `min_walkers`.
 pub fn Walk.new(start_count: Size, min_walkers: Size) -> Walk {
   require start_count >= 1
+  claim result.start_count == start_count and result.steps == 0
+  claim every trail in result.trails { trail.is_empty() }
 
   walkers = min_walkers.round_up(start_count)
   trails = List.filled(walkers, List<Int>())
@@ -44,6 +46,11 @@ pub fn Walk.visit<Node: Key + Copy + Owned>(
   walker: Int,
   place: Int,
 ) {
+  proved require chart.reaches(@start_count, place)
+  claim 0 <= walker < @trails.size
+    and @trails == (old @trails).with_item_at(walker, (old @trails)[walker] + [place])
+  claim if (old self).is_within_reach(chart) { @is_within_reach(chart) }
+
   @trails[walker].push(place)
   @lottery.set(walker, chart.link_count(place))
 }
@@ -53,6 +60,7 @@ pub fn Walk.choices(self) -> Int { @lottery.total }
 
 pub fn Walk.move<Node: Key + Copy + Owned>(self, chart: Chart<Node>, choice: Int) -> Move<Node> {
   require 0 <= choice < @choices()
+  claim @can_try(chart, result.walker, result.target)
 
   winner = @lottery.winner(choice)
   neighbors = chart.listings.value_at(@place_of(winner.holder)).neighbors
@@ -67,6 +75,9 @@ pub fn Walk.step<Node: Key + Copy + Owned>(
   walker: Int,
   target: Int,
 ) {
+  proved require chart.has_place(target) and @can_try(chart, walker, chart.listings.key_at(target))
+  proved require @is_within_reach(chart)
+  claim @is_within_reach(chart)
   claim @steps == old @steps + 1
   claim @place_of(walker)
     == if chart.has_link(
@@ -79,10 +90,34 @@ pub fn Walk.step<Node: Key + Copy + Owned>(
     }
 
   here = @place_of(walker)
+  proof if chart.links_places(here, target) {
+    chart.reaches_one_further(@start_count, here, target)
+  }
+
   @visit(chart, walker, if chart.lists(target, here) { target } else { here })
   @steps += 1
 }
 
 fn Walk.place_of(self, walker: Int) -> Int {
   @trails[walker].last() else panic("a walker is put on its start before it moves")
+}
+
+// Whether the walker stands on a node that lists `target`.
+pub spec fn Walk.can_try<Node: Key + Copy + Owned>(
+  self,
+  chart: Chart<Node>,
+  walker: Int,
+  target: Node,
+) -> Bool {
+  @trails.get(walker) is some(trail)
+    and trail.last() is some(here)
+    and chart.has_place(here)
+    and chart.has_link(chart.listings.key_at(here), target)
+}
+
+// Whether two-way links join every place that a walker has been on to a start.
+pub spec fn Walk.is_within_reach<Node: Key + Copy + Owned>(self, chart: Chart<Node>) -> Bool {
+  every trail in @trails {
+    every place in trail { chart.reaches(@start_count, place) }
+  }
 }

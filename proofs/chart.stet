@@ -97,10 +97,6 @@ proof fn Chart.reaches_all_or_none(self, start_count: Int, place: Int) {
   }
 }
 
-spec fn Chart.links_places(self, a: Int, b: Int) -> Bool {
-  @has_place(a) and @has_place(b) and @runs_both_ways(@listings.key_at(a), @listings.key_at(b))
-}
-
 // A search from `start` has found only places that are joined to it, and has marked each one once.
 spec fn Chart.is_search(self, start: Int, places: [Int], before: [Bool], marks: [Bool]) -> Bool {
   marks.size == @listings.size
@@ -142,5 +138,42 @@ proof fn Chart.all_complete_when_explored(self, pieces: [Piece], start_count: In
   prove every piece in pieces { piece.is_complete or not @is_explored(start_count) } by {
     unfold @is_piece(piece, start_count)
     prove @is_piece_of(piece, piece.starts[0])
+  }
+}
+
+pub proof fn Chart.stays_joined(self, earlier: Chart<Node>, from: Node) {
+  require @extends(earlier)
+  claim every to: Node {
+    if earlier.joins(from, to) { @joins(from, to) }
+  }
+
+  @joins_itself(from)
+  prove every a: Node {
+    every b: Node {
+      if @joins(from, a) and earlier.runs_both_ways(a, b) { @joins(from, b) }
+    }
+  } by {
+    @joins_one_further(from, a, b)
+  }
+
+  earlier.spreads(from, node => @joins(from, node))
+}
+
+pub proof fn Chart.reaches_a_start(self, start_count: Int, start: Int) {
+  require 0 <= start < start_count, @has_place(start)
+  claim @reaches(start_count, start)
+
+  @joins_itself(@listings.key_at(start))
+  prove @joins_places(start, start)
+}
+
+pub proof fn Chart.reaches_one_further(self, start_count: Int, from: Int, to: Int) {
+  require @reaches(start_count, from), @links_places(from, to)
+  claim @reaches(start_count, to)
+
+  prove every start in 0..start_count {
+    if @joins_places(start, from) { @joins_places(start, to) }
+  } by {
+    @joins_one_further(@listings.key_at(start), @listings.key_at(from), @listings.key_at(to))
   }
 }
