@@ -89,6 +89,14 @@ pub fn Chart.pieces(self, start_count: Size) -> List<Piece> {
   }
 
   claim every piece in result { @is_piece(piece, start_count) }
+  claim every piece in result {
+    piece.starts.size > 0 and every place in piece.places { @reaches(start_count, place) }
+  } by {
+    // Any one of a piece's starts is joined to all of it.
+    unfold @is_piece(piece, start_count)
+    prove @is_piece_of(piece, piece.starts[0])
+  }
+
   claim result.sum(piece => piece.places.size) == @reached_count(start_count)
   claim result.size == @group_count(start_count)
   claim result.all(piece => piece.is_complete) == @is_explored(start_count)
@@ -230,6 +238,10 @@ pub spec fn Chart.joins(self, from: Node, to: Node) -> Bool {
 }
 
 pub spec fn Chart.has_place(self, place: Int) -> Bool { 0 <= place < @listings.size }
+
+pub spec fn Chart.has_trait(self, place: Int, name: Text) -> Bool {
+  @has_place(place) and @listings.value_at(place).traits.has(name)
+}
 
 pub spec fn Chart.links_places(self, a: Int, b: Int) -> Bool {
   @has_place(a) and @has_place(b) and @runs_both_ways(@listings.key_at(a), @listings.key_at(b))

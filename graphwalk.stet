@@ -258,6 +258,32 @@ pub fn Survey.report(self) -> Report<Node> {
   claim if result.size is :exact(count) { count == @chart.reached_count(@starts.size) }
   claim result.groups == @chart.group_count(@starts.size)
 
+  // Only reachable nodes go into the size and the shares.
+  claim before regions.total_size(counted, _) {
+    every region in counted { region.is_within_reach(@chart, @starts.size) }
+  }
+
+  claim before shares.of<Node>(_, counted) {
+    every node in counted { @chart.reaches(@starts.size, node.place) }
+  }
+
+  // No trait or link count is reported unless a reachable node has it.
+  claim if result.shares is some(found) {
+    every name, _ in found.traits {
+      any place in 0..@chart.listings.size {
+        @chart.reaches(@starts.size, place) and @chart.has_trait(place, name)
+      }
+    }
+  }
+
+  claim if result.shares is some(found) {
+    every row in found.link_counts {
+      any place in 0..@chart.listings.size {
+        @chart.reaches(@starts.size, place) and @chart.link_count(place) == row.links
+      }
+    }
+  }
+
   one_way_links = @chart.one_way_links()
   if @chart.listings.size < @starts.size {
     // A start that's still to be looked up isn't known to be joined to any other.

@@ -24,6 +24,12 @@ pub fn of<Node: Key + Copy + Owned>(
   pieces: [Piece],
 ) -> List<Region> {
   proved require every piece in pieces { piece.starts.size > 0 }
+  proved require walk.is_within_reach(chart)
+  proved require every piece in pieces {
+    every place in piece.places { chart.reaches(walk.start_count, place) }
+  }
+
+  claim every region in result { region.is_within_reach(chart, walk.start_count) }
   claim result.all(region => region.sample is none) == pieces.all(piece => piece.is_complete)
   claim result.sum(region => region.places.size) == pieces.sum(piece => piece.places.size)
 
@@ -34,6 +40,8 @@ pub fn of<Node: Key + Copy + Owned>(
     invariant regions.sum(region => region.places.size) + other_places.size
       == pieces[..at].sum(done => done.places.size)
     invariant if other_starts.is_empty() { other_places.is_empty() }
+    invariant every region in regions { region.is_within_reach(chart, walk.start_count) }
+    invariant every place in other_places { chart.reaches(walk.start_count, place) }
 
     if piece.is_complete {
       regions.push(Region { places: piece.places, sample: none })
@@ -60,6 +68,9 @@ pub fn of<Node: Key + Copy + Owned>(
 // no other start to compare with, each walker is a team, and gets longer to leave the others
 // behind.
 fn sample_from<Node: Key + Copy + Owned>(chart: Chart<Node>, walk: Walk, starts: [Int]) -> Sample {
+  proved require walk.is_within_reach(chart)
+  claim every place, _ in result.visits { chart.reaches(walk.start_count, place) }
+
   var sample = Sample.new()
   if starts.size == 1 {
     for walker in walk.walkers_of(starts) { sample.add(chart, warmed_up(walk.trails[walker], 2)) }
@@ -103,6 +114,18 @@ pub fn total_size(regions: [Region], min_repeats: Int) -> GraphSize {
 }
 
 pub fn shares_of<Node: Key + Copy + Owned>(chart: Chart<Node>, regions: [Region]) -> Shares {
+  claim every name, _ in result.traits {
+    any place in 0..chart.listings.size {
+      chart.has_trait(place, name) and any region in regions { region.counts(place) }
+    }
+  }
+
+  claim every row in result.link_counts {
+    any place in 0..chart.listings.size {
+      chart.link_count(place) == row.links and any region in regions { region.counts(place) }
+    }
+  }
+
   shares.of(chart, regions.flat_map(region => region.weighted_nodes(chart)))
 }
 
@@ -110,9 +133,26 @@ pub fn shares_of<Node: Key + Copy + Owned>(chart: Chart<Node>, regions: [Region]
 // how many walkers happened to start in it. Where no walker has moved, the known nodes stand for
 // just themselves.
 fn Region.weighted_nodes<Node: Key + Copy + Owned>(self, chart: Chart<Node>) -> List<Weighted> {
+  claim every node in result { @counts(node.place) }
+
   if @sample is some(sample) and not sample.visits.is_empty() {
     return sample.weighted_nodes(chart, @node_count())
   }
 
   @places.map(place => Weighted { place, weight: 1.0 })
+}
+
+// Whether a place has any part in this region's size, repeats or shares.
+pub spec fn Region.counts(self, place: Int) -> Bool {
+  @places.has(place) or (@sample is some(sample) and sample.visits.has(place))
+}
+
+pub spec fn Region.is_within_reach<Node: Key + Copy + Owned>(
+  self,
+  chart: Chart<Node>,
+  start_count: Int,
+) -> Bool {
+  every place: Int {
+    if @counts(place) { chart.reaches(start_count, place) }
+  }
 }

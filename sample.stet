@@ -26,6 +26,10 @@ pub fn Sample.new() -> Sample { Sample {} }
 
 // Adds all of one team's visits.
 pub fn Sample.add<Node: Key + Copy + Owned>(edit self, chart: Chart<Node>, places: [Int]) {
+  claim every place: Int {
+    @visits.has(place) == ((old @visits).has(place) or places.has(place))
+  }
+
   var link_sum = 0.0, inverse_sum = 0.0
   for place in places {
     links = F64(chart.link_count(place))
@@ -58,6 +62,8 @@ pub fn Sample.weighted_nodes<Node: Key + Copy + Owned>(
   chart: Chart<Node>,
   total: F64,
 ) -> List<Weighted> {
+  claim every node in result { @visits.has(node.place) }
+
   scale = total / @inverse_sum
   @visits.map((place, visits) => Weighted {
     place,

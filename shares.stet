@@ -17,12 +17,24 @@ pub data Shares {
 
 pub fn of<Node: Key + Copy + Owned>(chart: Chart<Node>, nodes: [Weighted]) -> Shares {
   require not nodes.is_empty()
+  claim every name, _ in result.traits { any_has_trait(chart, nodes, name) }
+
+  claim every row in result.link_counts {
+    any node in nodes {
+      chart.has_place(node.place) and chart.link_count(node.place) == row.links
+    }
+  }
 
   var total = 0.0, traits = Map<Text, F64>(), link_counts = Map<Int, F64>()
   for node in nodes {
+    invariant every name, _ in traits { any_has_trait(chart, nodes, name) }
+
     total += node.weight
     link_counts.get_or_insert(chart.link_count(node.place), 0.0) += node.weight
     for name in chart.listings.value_at(node.place).traits {
+      invariant every met, _ in traits { any_has_trait(chart, nodes, met) }
+
+      prove chart.has_trait(node.place, name)
       traits.get_or_insert(name, 0.0) += node.weight
     }
   }
@@ -43,4 +55,12 @@ pub fn Shares.mean_links(self) -> F64 { @link_counts.sum(row => F64(row.links) *
 // The share of nodes whose link count is from `low` to `high`, including both.
 pub fn Shares.with_links(self, low: Int, high: Int = Int.max_value()) -> F64 {
   @link_counts.sum(row => if low <= row.links <= high { row.share } else { 0.0 })
+}
+
+spec fn any_has_trait<Node: Key + Copy + Owned>(
+  chart: Chart<Node>,
+  nodes: [Weighted],
+  name: Text,
+) -> Bool {
+  any node in nodes { chart.has_trait(node.place, name) }
 }
