@@ -31,6 +31,12 @@ pub fn Chart.add(edit self, node: Node, neighbors: [Node], traits: [Text]) -> In
     @stays_joined(old self, @listings.key_at(from))
   }
 
+  claim every place: Int {
+    if (old self).is_explored_from(place) { @is_explored_from(place) }
+  } by {
+    @stays_explored(old self, @listings.key_at(place))
+  }
+
   var others = Set.of(neighbors)
   others.retain(neighbor => neighbor != node)
   @listings[node] = Listing { neighbors: others, traits: Set.of(traits) }

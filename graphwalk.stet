@@ -9,7 +9,7 @@ pub module
 import ./chart { Chart }
 import ./regions
 import ./shares
-import ./walk { Walk }
+import ./walk { Walk, start_of }
 
 pub type Link<Node: Key + Copy + Owned> = chart.Link<Node>
 pub type GraphSize = regions.GraphSize
@@ -110,6 +110,21 @@ pub unique type Survey<Node: Key + Copy + Owned> {
     @walk.can_try(@chart, walker, request.node)
   }
 
+  // A start's first walker has the start's own number. It keeps going while there's more to find.
+  claim every start in 0..min(@chart.listings.size, @starts.size) {
+    @walk.can_move(start) or @chart.is_explored_from(start)
+  }
+
+  // The steps stay within their limit, and a request leaves room for the step that it's for.
+  claim 0 <= @walk.steps and @walk.steps + Int(@request is not none) <= @step_limit()
+  claim if @chart.listings.size < @starts.size { @walk.steps == 0 }
+
+  // A survey that has ended gives the true reason.
+  claim if @ending is not none { @request is none and @ending == @true_ending() }
+  claim if @ending == :explored {
+    every walker: Int { not @walk.can_move(walker) }
+  }
+
 // A start that's given twice counts once. Looking up the starts comes out of the budget.
 pub fn Survey.new(starts: [Node], budget: Int, options: Options = Options {}) -> Survey<Node>
     fails Problem {
@@ -138,7 +153,11 @@ pub fn Survey.pending(self) -> Node? { @request?.node }
 pub fn Survey.next(edit self, random_below: fn(Int) -> Int) -> Node? fails Problem {
   claim terminates
   claim (fails :awaiting_answer) == ((old self).pending() is not none)
-  claim if succeeds and result is none { @ending is not none }
+  claim (succeeds and result is none) == (@ending is not none)
+  claim if old @ending is not none { @ending == old @ending }
+
+  // It ends only for a true reason, and asks for nothing more once there is one.
+  claim if succeeds { @ending == @true_ending() }
   claim @budget == old @budget
   claim if succeeds and result is some(node) {
     not (old self).has_requested(node)
@@ -158,12 +177,18 @@ pub fn Survey.next(edit self, random_below: fn(Int) -> Int) -> Node? fails Probl
 }
 
 fn Survey.next_request(edit self, random_below: fn(Int) -> Int) -> Request<Node>? fails Problem {
+  proved require @request is none
+  claim (succeeds and result is none) == (@ending is not none)
+  claim if old @ending is not none { @ending == old @ending }
+  claim if succeeds { @ending == @true_ending() }
+
   if @lookups() < @starts.size {
     return Request { node: @starts.key_at(@lookups()), walker: none }
   }
 
   loop {
-    decreases @budget * @options.steps_per_lookup - @walk.steps
+    decreases @step_limit() - @walk.steps
+    invariant if old @ending is not none { @walk.steps == old @walk.steps }
 
     @ending = @reason_to_end()
     if @ending is not none { return none }
@@ -181,6 +206,13 @@ fn Survey.next_request(edit self, random_below: fn(Int) -> Int) -> Request<Node>
 }
 
 fn Survey.reason_to_end(edit self) -> Ending? {
+  proved require @chart.listings.size >= @starts.size and @request is none
+  claim if result is none {
+    @walk.choices() > 0 and @lookups() < @budget and @walk.steps < @step_limit()
+  } else {
+    result == @true_ending()
+  }
+
   limit = @limit_reached()
 
   // A sweep reads the whole chart, so the gaps between sweeps double.
@@ -189,10 +221,15 @@ fn Survey.reason_to_end(edit self) -> Ending? {
     @next_sweep = 2 * @walk.steps + 1
   }
 
+  prove if limit is not none and @is_explored() { @walk.choices() == 0 }
+  prove if @walk.choices() == 0 { @is_explored() }
   if @walk.choices() == 0 { :explored } else { limit }
 }
 
 fn Survey.limit_reached(self) -> Ending? {
+  claim (result == :budget_spent) == (@lookups() == @budget) and result != :explored
+  claim (result is none) == (@lookups() < @budget and @walk.steps < @step_limit())
+
   if @lookups() >= @budget { return :budget_spent }
 
   // It divides, since the product could overflow if the budget is meant as "no limit".
@@ -202,9 +239,40 @@ fn Survey.limit_reached(self) -> Ending? {
 
 // A walker in a complete piece can learn nothing more, and would only use up the others' steps.
 fn Survey.retire_finished_walkers(edit self) {
-  for piece in @chart.pieces(@starts.size) {
+  claim if @is_explored() {
+    every walker in 0..@walk.trails.size { not @walk.can_move(walker) }
+  }
+
+  pieces = @chart.pieces(@starts.size)
+  for at, piece in pieces {
+    invariant every start in 0..@starts.size {
+      @walk.can_move(start) or @chart.is_explored_from(start)
+    }
+
+    invariant every walker in 0..@walk.trails.size {
+      every done in pieces[..at] {
+        if done.is_complete and done.starts.has(start_of(walker, @starts.size)) {
+          not @walk.can_move(walker)
+        }
+      }
+    }
+
     if not piece.is_complete { continue }
-    for walker in @walk.walkers_of(piece.starts) { @walk.retire(walker) }
+    prove every start in piece.starts {
+      0 <= start < @starts.size and @chart.is_explored_from(start)
+    } by {
+      unfold @chart.is_piece(piece, @starts.size)
+    }
+
+    spec before = @walk
+    walkers = @walk.walkers_of(piece.starts)
+    for count, walker in walkers {
+      invariant every other: Int {
+        @walk.can_move(other) == (before.can_move(other) and not walkers[..count].has(other))
+      }
+
+      @walk.retire(walker)
+    }
   }
 }
 
@@ -237,7 +305,17 @@ pub fn Survey.answer(edit self, node: Node, neighbors: [Node], traits: [Text] = 
     @walk.step(@chart, walker, place)
   } else {
     proof @chart.reaches_a_start(@starts.size, place)
-    for walker in @walk.walkers_of([place]) { @walk.visit(@chart, walker, place) }
+    proof @chart.lone_node_is_explored(place)
+    walkers = @walk.walkers_of([place])
+    prove every start in 0..@starts.size { walkers.has(start) == (start == place) }
+    for count, walker in walkers {
+      invariant every start in 0..place { @walk.can_move(start) or @chart.is_explored_from(start) }
+      invariant if walkers[..count].has(place) {
+        @walk.can_move(place) or @chart.is_explored_from(place)
+      }
+
+      @walk.visit(@chart, walker, place)
+    }
   }
 
   @request = none
@@ -319,3 +397,13 @@ pub spec fn Survey.has_requested(self, node: Node) -> Bool {
 // Whether the starts, each node that's joined to them and all of their neighbors have been looked
 // up. It's only for claims.
 pub spec fn Survey.is_explored(self) -> Bool { @chart.is_explored(@starts.size) }
+
+// The first reason to end that the facts give, if they give any. It's only for claims.
+pub spec fn Survey.true_ending(self) -> Ending? {
+  if @is_explored() { return :explored }
+  if @chart.listings.size == @budget { return :budget_spent }
+  if @walk.steps == @step_limit() { return :step_limit }
+  none
+}
+
+spec fn Survey.step_limit(self) -> Int { @budget * @options.steps_per_lookup }

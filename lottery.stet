@@ -2,12 +2,13 @@
 // holds and finding a ticket's holder both take logarithmic time.
 
 pub type Lottery {
-  held: List<Size>,
+  pub readonly held: List<Size>,
 
   // A Fenwick tree: sums[i - 1] totals the `lowest_bit(i)` holdings that end with held[i - 1].
   sums: List<Int>,
   pub readonly total: Int,
 }
+  claim @total == @held.sum()
 
 // A ticket's holder, and which of their own tickets it is, counting from 0.
 pub data Winner { holder: Int, offset: Int }
@@ -18,6 +19,8 @@ pub fn Lottery.new(holders: Size) -> Lottery {
 }
 
 pub fn Lottery.set(edit self, holder: Int, tickets: Size) {
+  claim 0 <= holder < (old @held).size and @held == (old @held).with_item_at(holder, tickets)
+
   change = tickets - @held[holder]
   @held[holder] = tickets
   @total += change

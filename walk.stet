@@ -15,13 +15,15 @@ pub type Walk {
   // A walker holds a ticket for each link of the node that it stands on.
   lottery: Lottery,
 }
+  claim @lottery.held.size == @trails.size
+  claim 1 <= @start_count <= @trails.size and @trails.size % @start_count == 0
 
 // A step that a walker is about to try. Its target may not have been looked up yet.
 pub data Move<Node: Key + Copy + Owned> { walker: Int, target: Node }
 
 // Each start gets the same number of walkers, which is the fewest that make `min_walkers`.
 pub fn Walk.new(start_count: Size, min_walkers: Size) -> Walk {
-  require start_count >= 1
+  require start_count >= 1, min_walkers >= 1
   claim result.start_count == start_count and result.steps == 0
   claim every trail in result.trails { trail.is_empty() }
 
@@ -32,12 +34,43 @@ pub fn Walk.new(start_count: Size, min_walkers: Size) -> Walk {
 
 // The walkers that belong to these starts.
 pub fn Walk.walkers_of(self, starts: [Int]) -> List<Int> {
+  claim if every start in starts { 0 <= start < @start_count } {
+    every walker in 0..@trails.size {
+      result.has(walker) == starts.has(start_of(walker, @start_count))
+    }
+  }
+
+  starts.flat_map(start => @walkers_from(start))
+}
+
+fn Walk.walkers_from(self, start: Int) -> List<Int> {
+  claim if 0 <= start < @start_count {
+    every walker in 0..@trails.size {
+      result.has(walker) == (start_of(walker, @start_count) == start)
+    }
+  }
+
   each_start = @trails.size / @start_count
-  starts.flat_map(start => List.filled_by(each_start, turn => turn * @start_count + start))
+  walkers = List.filled_by(each_start, turn => turn * @start_count + start)
+  prove every walker in 0..@trails.size {
+    if 0 <= start < @start_count { walkers.has(walker) == (walker % @start_count == start) }
+  } by {
+    prove 0 <= walker / @start_count < each_start
+    prove walkers[walker / @start_count] == walker - walker % @start_count + start
+    prove every turn in 0..each_start { (turn * @start_count + start) % @start_count == start }
+  }
+
+  walkers
 }
 
 // Takes a walker out of the walk for good.
-pub fn Walk.retire(edit self, walker: Int) { @lottery.set(walker, 0) }
+pub fn Walk.retire(edit self, walker: Int) {
+  claim every other: Int {
+    @can_move(other) == (other != walker and (old self).can_move(other))
+  }
+
+  @lottery.set(walker, 0)
+}
 
 // Puts a walker on a node.
 pub fn Walk.visit<Node: Key + Copy + Owned>(
@@ -50,13 +83,22 @@ pub fn Walk.visit<Node: Key + Copy + Owned>(
   claim 0 <= walker < @trails.size
     and @trails == (old @trails).with_item_at(walker, (old @trails)[walker] + [place])
   claim if (old self).is_within_reach(chart) { @is_within_reach(chart) }
+  claim @can_move(walker) == (chart.link_count(place) > 0)
+  claim every other: Int {
+    other == walker or @can_move(other) == (old self).can_move(other)
+  }
 
   @trails[walker].push(place)
   @lottery.set(walker, chart.link_count(place))
 }
 
 // How many moves there are to choose from.
-pub fn Walk.choices(self) -> Int { @lottery.total }
+pub fn Walk.choices(self) -> Int {
+  claim result >= 0
+  claim (result > 0) == any walker in 0..@trails.size { @can_move(walker) }
+
+  @lottery.total
+}
 
 pub fn Walk.move<Node: Key + Copy + Owned>(self, chart: Chart<Node>, choice: Int) -> Move<Node> {
   require 0 <= choice < @choices()
@@ -78,6 +120,10 @@ pub fn Walk.step<Node: Key + Copy + Owned>(
   proved require chart.has_place(target) and @can_try(chart, walker, chart.listings.key_at(target))
   proved require @is_within_reach(chart)
   claim @is_within_reach(chart)
+  claim every other: Int {
+    if (old self).can_move(other) { @can_move(other) }
+  }
+
   claim @steps == old @steps + 1
   claim @place_of(walker)
     == if chart.has_link(
@@ -120,4 +166,20 @@ pub spec fn Walk.is_within_reach<Node: Key + Copy + Owned>(self, chart: Chart<No
   every trail in @trails {
     every place in trail { chart.reaches(@start_count, place) }
   }
+}
+
+// Whether the walker is on a node with links, and hasn't retired.
+pub spec fn Walk.can_move(self, walker: Int) -> Bool {
+  0 <= walker < @lottery.held.size and @lottery.held[walker] > 0
+}
+
+// The start that a walker was dealt to.
+pub spec fn start_of(walker: Int, start_count: Int) -> Int {
+  opaque
+
+  require start_count >= 1
+  claim if walker >= 0 { 0 <= result < start_count }
+  claim if 0 <= walker < start_count { result == walker }
+
+  walker % start_count
 }

@@ -177,3 +177,34 @@ pub proof fn Chart.reaches_one_further(self, start_count: Int, from: Int, to: In
     @joins_one_further(@listings.key_at(start), @listings.key_at(from), @listings.key_at(to))
   }
 }
+
+// Once all that's joined to a node is surrounded, further answers join nothing more to it.
+pub proof fn Chart.stays_explored(self, earlier: Chart<Node>, from: Node) {
+  require @extends(earlier), earlier.listings.has(from)
+  require every node: Node {
+    if earlier.joins(from, node) { earlier.is_surrounded(node) }
+  }
+
+  claim every to: Node {
+    if @joins(from, to) { earlier.joins(from, to) and earlier.listings.has(to) }
+  }
+
+  earlier.joins_itself(from)
+  prove every a: Node {
+    every b: Node {
+      if earlier.joins(from, a) and earlier.runs_both_ways(a, b) { earlier.joins(from, b) }
+    }
+  } by {
+    earlier.joins_one_further(from, a, b)
+  }
+
+  @spreads(from, node => earlier.joins(from, node) and earlier.listings.has(node))
+}
+
+pub proof fn Chart.lone_node_is_explored(self, place: Int) {
+  require @has_place(place)
+  claim @link_count(place) > 0 or @is_explored_from(place)
+
+  lone = @listings.key_at(place)
+  if @link_count(place) == 0 { @spreads(lone, node => node == lone) }
+}
