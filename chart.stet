@@ -9,6 +9,7 @@ pub data Link<Node: Key + Copy + Owned> { from: Node, to: Node }
 // Nothing is ever removed, so a node's position in `listings` is a lasting name for it. Other
 // modules call that position its place.
 pub type Chart<Node: Key + Copy + Owned> { pub readonly listings: Map<Node, Listing<Node>> }
+  claim every node: Node { not @has_link(node, node) }
 
 pub fn Chart.new() -> Chart<Node> { Chart { listings: Map() } }
 
@@ -16,6 +17,11 @@ pub fn Chart.new() -> Chart<Node> { Chart { listings: Map() } }
 pub fn Chart.add(edit self, node: Node, neighbors: [Node], traits: [Text]) -> Int {
   require not @listings.has(node)
   claim @listings.keys() == (old @listings).keys() + [node] and result == old @listings.size
+  claim every name: Text { @listings[node].traits.has(name) == traits.has(name) }
+  claim every other: Node {
+    other == node or identical(@listings.get(other), (old @listings).get(other))
+  }
+
   claim every to: Node { @has_link(node, to) == (to != node and neighbors.has(to)) }
   claim every from: Node {
     every to: Node {

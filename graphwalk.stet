@@ -81,8 +81,8 @@ pub unique type Survey<Node: Key + Copy + Owned> {
   options: Options,
 
   // These are looked up first, so each has the same position here as in the chart.
-  starts: Set<Node>,
-  chart: Chart<Node>,
+  internal readonly starts: Set<Node>,
+  internal readonly chart: Chart<Node>,
   walk: Walk,
 
   // The step at which to look for complete pieces again.
@@ -125,11 +125,21 @@ pub unique type Survey<Node: Key + Copy + Owned> {
     every walker: Int { not @walk.can_move(walker) }
   }
 
+  // What the caller asked for never changes.
+  claim every method {
+    @budget == old @budget and @options == old @options and identical(@starts, old @starts)
+  }
+
 // A start that's given twice counts once. Looking up the starts comes out of the budget.
 pub fn Survey.new(starts: [Node], budget: Int, options: Options = Options {}) -> Survey<Node>
     fails Problem {
   claim succeeds == (not starts.is_empty() and budget >= Set.of(starts).size)
   claim if succeeds { result.budget == budget and result.lookups() == 0 }
+  claim if succeeds { result.options == options and result.ending is none }
+  claim if succeeds {
+    every node: Node { result.starts.has(node) == starts.has(node) }
+  }
+
   claim if succeeds {
     every node: Node { not result.has_requested(node) }
   }
@@ -158,6 +168,12 @@ pub fn Survey.next(edit self, random_below: fn(Int) -> Int) -> Node? fails Probl
 
   // It ends only for a true reason, and asks for nothing more once there is one.
   claim if succeeds { @ending == @true_ending() }
+
+  // There's always a number to choose, and one that's in range is never refused.
+  claim if fails :bad_random_number(number) {
+    @walk.choices() > 0 and not 0 <= number < @walk.choices()
+  }
+
   claim @budget == old @budget
   claim if succeeds and result is some(node) {
     not (old self).has_requested(node)
@@ -292,6 +308,14 @@ pub fn Survey.answer(edit self, node: Node, neighbors: [Node], traits: [Text] = 
     every to: Node {
       from == node or @chart.has_link(from, to) == (old @chart).has_link(from, to)
     }
+  }
+
+  claim if succeeds {
+    every name: Text { @chart.listings[node].traits.has(name) == traits.has(name) }
+  }
+
+  claim every other: Node {
+    other == node or identical(@chart.listings.get(other), (old @chart).listings.get(other))
   }
 
   claim every other: Node { @has_requested(other) == (old self).has_requested(other) }

@@ -1,5 +1,8 @@
 // This file is only here for its proofs. The package's users can't import it.
-import ./graphwalk { Options, Survey }
+part proofs/proved
+
+import ./chart { Chart }
+import ./graphwalk { Options, Problem, Report, Survey }
 
 // Anything that a caller can do to a survey, in turn or out of it.
 pub type Call<Node: Key + Copy + Owned> = next(List<Int>) | answer(Node, List<Node>, List<Text>)
@@ -35,6 +38,68 @@ pub fn requests<Node: Key + Copy + Owned>(
   asked
 }
 
+// Surveys any graph, with any random numbers that are in range, and reports after any number of
+// lookups. Here a chart stands for the whole graph, so it has a listing for every node.
+pub fn report_on<Node: Key + Copy + Owned>(
+  graph: Chart<Node>,
+  starts: [Node],
+  budget: Size,
+  options: Options,
+  numbers: [Int],
+  lookups: Size,
+) -> Report<Node> fails Problem {
+  // A caller who keeps to the rules is never refused.
+  claim succeeds == (not starts.is_empty() and budget >= Set.of(starts).size)
+
+  // An exact size leaves out no reachable node, whether or not it was seen, and counts no other.
+  claim if succeeds and result.size is :exact(count) {
+    count == graph.listings.keys().count(node => is_reachable(graph, starts, node))
+  }
+
+  // A trait that only unreachable nodes have is never reported.
+  claim if succeeds and result.shares is some(shares) {
+    every name, _ in shares.traits { is_reachable_trait(graph, starts, name) }
+  }
+
+  var survey = Survey<Node>.new(starts, budget, options), unused = copy numbers
+  for _ in 0..lookups {
+    invariant survey.pending() is none and is_drawn_from(survey.chart, graph)
+    invariant every start: Node { survey.starts.has(start) == starts.has(start) }
+
+    node = survey.next(n => (unused.pop() else 0).clamp(0, max(n - 1, 0))) else break
+    listing = graph.listings[node]
+    neighbors = listing.neighbors.keys()
+    traits = listing.traits.keys()
+    prove every to: Node { neighbors.has(to) == graph.has_link(node, to) }
+    prove every name: Text { traits.has(name) == listing.traits.has(name) }
+    spec before = survey.chart
+    survey.answer(node, neighbors, traits)
+    proof stays_drawn_from(before, survey.chart, graph, node)
+  }
+
+  proof reached_is_reachable(survey, graph, starts)
+  proof if survey.is_explored() { all_are_counted(survey, graph, starts) }
+  survey.report()
+}
+
+spec fn is_reachable<Node: Key + Copy + Owned>(
+  graph: Chart<Node>,
+  starts: [Node],
+  node: Node,
+) -> Bool {
+  any start in starts { graph.joins(start, node) }
+}
+
+spec fn is_reachable_trait<Node: Key + Copy + Owned>(
+  graph: Chart<Node>,
+  starts: [Node],
+  name: Text,
+) -> Bool {
+  any node, listing in graph.listings {
+    listing.traits.has(name) and is_reachable(graph, starts, node)
+  }
+}
+
 // A generic function is proved for the types that something calls it with.
 pub fn with_texts(
   starts: [Text],
@@ -45,6 +110,7 @@ pub fn with_texts(
 ) {
   _ = requests(starts, budget, options, calls)
   _ = survey.report()
+  _ = report_on(survey.chart, starts, budget, options, [], budget) catch _ {}
 }
 
 pub fn with_ints(
@@ -56,4 +122,5 @@ pub fn with_ints(
 ) {
   _ = requests(starts, budget, options, calls)
   _ = survey.report()
+  _ = report_on(survey.chart, starts, budget, options, [], budget) catch _ {}
 }
