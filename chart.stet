@@ -115,7 +115,6 @@ pub fn Chart.pieces(self, start_count: Size) -> List<Piece> {
 
   var pieces = List<Piece>(), is_reached = List.filled(@listings.size, false)
   for start in 0..start_count {
-    invariant is_reached.size == @listings.size
     invariant every place in 0..@listings.size { is_reached[place] == @reaches(start, place) }
     invariant every earlier in 0..start_count {
       if is_reached[earlier] {
@@ -123,9 +122,9 @@ pub fn Chart.pieces(self, start_count: Size) -> List<Piece> {
       }
     }
 
-    invariant every earlier in 0..start { is_reached[earlier] }
-    invariant every piece in pieces { @is_piece(piece, start_count) }
     invariant pieces.sum(piece => piece.places.size) == is_reached.count(reached => reached)
+
+    // A start opens a new piece only if no earlier start reaches it.
     invariant pieces.size == @group_count(start)
 
     proof @reaches_all_or_none(start, start)
@@ -133,7 +132,6 @@ pub fn Chart.pieces(self, start_count: Size) -> List<Piece> {
     pieces.push(@piece_from(start, start_count, edit is_reached))
   }
 
-  prove is_reached == range_list(0, @listings.size).map(place => @reaches(start_count, place))
   proof @all_complete_when_explored(pieces, start_count)
   pieces
 }

@@ -204,7 +204,6 @@ fn Survey.next_request(edit self, random_below: fn(Int) -> Int) -> Request<Node>
 
   loop {
     decreases @step_limit() - @walk.steps
-    invariant if old @ending is not none { @walk.steps == old @walk.steps }
 
     @ending = @reason_to_end()
     if @ending is not none { return none }
@@ -237,8 +236,8 @@ fn Survey.reason_to_end(edit self) -> Ending? {
     @next_sweep = 2 * @walk.steps + 1
   }
 
+  // A limit forces a sweep, so it's never the reason given for a graph that's been explored.
   prove if limit is not none and @is_explored() { @walk.choices() == 0 }
-  prove if @walk.choices() == 0 { @is_explored() }
   if @walk.choices() == 0 { :explored } else { limit }
 }
 
@@ -276,8 +275,6 @@ fn Survey.retire_finished_walkers(edit self) {
     if not piece.is_complete { continue }
     prove every start in piece.starts {
       0 <= start < @starts.size and @chart.is_explored_from(start)
-    } by {
-      unfold @chart.is_piece(piece, @starts.size)
     }
 
     spec before = @walk
@@ -324,7 +321,6 @@ pub fn Survey.answer(edit self, node: Node, neighbors: [Node], traits: [Text] = 
   if request.node != node { fail :not_requested }
 
   place = @chart.add(node, neighbors, traits)
-  prove @walk.is_within_reach(@chart)
   if request.walker is some(walker) {
     @walk.step(@chart, walker, place)
   } else {

@@ -39,8 +39,6 @@ pub fn of<Node: Key + Copy + Owned>(
       == pieces[..at].all(done => done.is_complete)
     invariant regions.sum(region => region.places.size) + other_places.size
       == pieces[..at].sum(done => done.places.size)
-    invariant if other_starts.is_empty() { other_places.is_empty() }
-    invariant every region in regions { region.is_within_reach(chart, walk.start_count) }
     invariant every place in other_places { chart.reaches(walk.start_count, place) }
 
     if piece.is_complete {

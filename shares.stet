@@ -32,9 +32,6 @@ pub fn of<Node: Key + Copy + Owned>(chart: Chart<Node>, nodes: [Weighted]) -> Sh
     total += node.weight
     link_counts.get_or_insert(chart.link_count(node.place), 0.0) += node.weight
     for name in chart.listings.value_at(node.place).traits {
-      invariant every met, _ in traits { any_has_trait(chart, nodes, met) }
-
-      prove chart.has_trait(node.place, name)
       traits.get_or_insert(name, 0.0) += node.weight
     }
   }

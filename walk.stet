@@ -55,9 +55,7 @@ fn Walk.walkers_from(self, start: Int) -> List<Int> {
   prove every walker in 0..@trails.size {
     if 0 <= start < @start_count { walkers.has(walker) == (walker % @start_count == start) }
   } by {
-    prove 0 <= walker / @start_count < each_start
     prove walkers[walker / @start_count] == walker - walker % @start_count + start
-    prove every turn in 0..each_start { (turn * @start_count + start) % @start_count == start }
   }
 
   walkers

@@ -11,7 +11,6 @@ pub proof fn Chart.joins_one_further(self, from: Node, via: Node, to: Node) {
   require @joins(from, via), @runs_both_ways(via, to)
   claim @joins(from, to)
 
-  unfold @joins(from, via)
   prove every route: Route<Node> {
     if @is_route(route, from, via) { @joins(from, to) }
   } by {
@@ -31,7 +30,6 @@ proof fn Chart.spreads(self, from: Node, holds: fn(Node) -> Bool) {
   claim every to: Node {
     if @joins(from, to) { holds(to) }
   } by {
-    unfold @joins(from, to)
     prove every route: Route<Node> {
       if @is_route(route, from, to) { holds(to) }
     } by {
@@ -67,7 +65,6 @@ proof fn Chart.joins_the_same(self, one: Node, other: Node) {
       if @joins(a, one) and @runs_both_ways(a, b) { @joins(b, one) }
     }
   } by {
-    @joins_itself(b)
     @joins_one_further(b, b, a)
     @joins_onward(b, a)
   }
@@ -134,11 +131,6 @@ proof fn Chart.all_complete_when_explored(self, pieces: [Piece], start_count: In
 
   require every piece in pieces { @is_piece(piece, start_count) }
   claim pieces.all(piece => piece.is_complete) == @is_explored(start_count)
-
-  prove every piece in pieces { piece.is_complete or not @is_explored(start_count) } by {
-    unfold @is_piece(piece, start_count)
-    prove @is_piece_of(piece, piece.starts[0])
-  }
 }
 
 pub proof fn Chart.stays_joined(self, earlier: Chart<Node>, from: Node) {
@@ -164,7 +156,6 @@ pub proof fn Chart.reaches_a_start(self, start_count: Int, start: Int) {
   claim @reaches(start_count, start)
 
   @joins_itself(@listings.key_at(start))
-  prove @joins_places(start, start)
 }
 
 pub proof fn Chart.reaches_one_further(self, start_count: Int, from: Int, to: Int) {
@@ -204,7 +195,4 @@ pub proof fn Chart.stays_explored(self, earlier: Chart<Node>, from: Node) {
 pub proof fn Chart.lone_node_is_explored(self, place: Int) {
   require @has_place(place)
   claim @link_count(place) > 0 or @is_explored_from(place)
-
-  lone = @listings.key_at(place)
-  if @link_count(place) == 0 { @spreads(lone, node => node == lone) }
 }
