@@ -4,7 +4,7 @@
 - **What does a walker do at a one-way link?** The spec only says to report it. Here the walker stays where it is and the walk goes on, so "the reachable part" is what two-way links join to the starting nodes.
 - **Does a one-way link add to a node's link count?** Here it does, for the node that lists it. Leaving it out would take a lookup of every neighbor.
 - **How many repeat encounters are enough?** Here, 30 different nodes that were each visited by walkers from different starts, or by different walkers where there's just one start to go by. One start's walkers can't tell a tight cluster from the whole graph, so README.md warns of that. The caller can change the number.
-- **Is the size withheld when every reachable node has been looked up?** Here it isn't, however few the repeats were. It's then a count and not an estimate, and is marked as exact.
+- **Is the size withheld when every reachable node has been looked up?** Here it isn't, however few the repeats were, once their neighbors have all been looked up too, which shows that there are no more. It's then a count and not an estimate, and is marked as exact.
 
 ## Rules that must always hold
 1. I'm never asked for the same node twice.
@@ -14,6 +14,8 @@
 5. A well-linked node counts for no more than any other.
 6. I get no size estimate until there have been enough repeat encounters.
 7. The survey ends, whatever the graph and the random numbers are.
+8. A size that's called exact is the number of reachable nodes, with none left unseen.
+9. The survey never stops without a reason, and the reason that I'm given is true.
 
 ## Other rules that a user would notice
 - A start, a neighbor or a trait that's given twice counts once, and a node's link to itself is ignored.
@@ -25,3 +27,4 @@
 - An estimated size is never less than the number of nodes that are known to be reachable.
 - While the size is withheld, regions are weighed against each other by the rough sizes that their few repeats suggest.
 - Once nothing is left to explore, the survey ends without spending the rest of its budget, and the shares are exact.
+- A start that's still to be looked up counts as a group of its own.

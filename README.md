@@ -50,7 +50,7 @@ A node can be any type that can be a Map's key, such as Int or Text. A trait is 
 | In a report | What it is |
 |-|-|
 | `shares` | `traits` and `link_counts`, with `of_trait(name)`, `with_links(low, high)` and `mean_links()`. It's none until there's something to go on. |
-| `size` | `:exact(n)` if every reachable node was looked up, or else `:estimated(n)` or `:withheld`. |
+| `size` | `:exact(n)` if every reachable node and all of their neighbors were looked up, or else `:estimated(n)` or `:withheld`. |
 | `repeats` | The repeat encounters behind the size. |
 | `groups` | How many groups the starts are in. It's 1 once they're all known to be joined. |
 | `one_way_links` | Each link between two looked-up nodes that only one of them lists. |
@@ -71,16 +71,31 @@ The walkers use frontier sampling, which visits a node in proportion to its link
 A survey of 500,000 lookups, with 16 links each, takes about 3 seconds and 450 MB, apart from the lookups themselves.
 
 ## What's proved
-These are proved for nodes that are Ints or Texts.
+These are proved for nodes that are Ints or Texts. A node is *reachable* if two-way links join it to a start. The graph is *explored* once every reachable node and all of their neighbors have been looked up.
+
+**Requests**
 - Whatever you call, in whatever order, no node is requested twice, and the requests never outnumber the budget (proved.stet).
+- Nothing is requested once the graph is explored.
+- No call fails if you give some starts and a budget that covers them, answer each request in turn, and keep your random numbers in range (proved.stet).
+
+**Ending**
 - Each call of `next` comes to an end, as long as your source of random numbers does.
+- `next` returns none just when `ending` is set, and an ending never changes.
+- The ending is the first of these that's true, and a survey never ends without one: the graph is explored, the whole budget is spent, or the steps are at their limit. They never go past it. That a step is counted for each random number is only tested.
+
+**Reports**
 - A report lists every link that your answers show to run only one way, and no other.
+- A walker only moves between two nodes that list each other, and is never on a node that isn't reachable.
+- Only reachable nodes are counted, sampled or given a weight. No trait or link count is reported unless a reachable node has it. The sums that make shares and an estimated size from those nodes are only tested.
+- The size is exact just when the graph is explored. It's then the number of reachable nodes in the whole graph, so none is unseen (proved.stet).
 - A size is estimated only if the report's `repeats` is at least `min_repeats`, and is withheld only if it's less. Counting the repeats is only tested.
-- A step takes a walker to a node only if that node lists the one that it came from.
+- `groups` is the number of different starts that your answers don't join to an earlier start.
+
+**Where the proofs stop.** They're about calls that don't panic or run out of memory. Indexes and arithmetic that aren't proved safe are checked at run time. For `random_below`, they use a function that hands out any list of numbers. proved.stet's whole graph is finite, and doesn't change during the survey.
 
 ## What's only tested
-- That the walk spends its budget, and ends early when everything has been explored.
-- That results leave out what can't be reached, and that an exact size is right. Both are compared with a plain search, on generated graphs.
+- That every link of every walker's node is equally likely to be tried, and that the weights undo the pull of well-linked nodes.
 - That the estimates are near the truth, on graphs with hubs, one-way links and separate parts, of up to 200 million nodes.
-
-Indexes and arithmetic that aren't proved safe are checked at run time.
+- That an explored graph's shares are exact, and that an estimated size is at least the number of nodes known to be reachable. Both are compared with a plain search after every call, on small generated graphs at every budget (tests/truth.tests).
+- Which part of a trail is dropped, when a part of the graph is measured by itself, and how the parts are weighed and added up.
+- The options' defaults, the number of walkers, and that the starts are looked up in the order given.

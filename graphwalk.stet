@@ -34,7 +34,8 @@ pub data Options {
   min_repeats: Positive = 30,
 }
 
-// Why a survey has nothing more to ask. `explored` means that every reachable node was looked up.
+// Why a survey has nothing more to ask. `explored` means that every reachable node was looked up,
+// along with all of their neighbors. If several reasons are true, the first is given.
 pub type Ending = explored | budget_spent | step_limit
 
 // What's known of the nodes that two-way links join to the starts.
