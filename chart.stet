@@ -138,20 +138,28 @@ pub fn Chart.pieces(self, start_count: Size) -> List<Piece> {
 
 // Finds the piece that holds `start`, and marks its places as reached.
 fn Chart.piece_from(self, start: Int, start_count: Size, edit is_reached: List<Bool>) -> Piece {
-  proved require 0 <= start < start_count <= @listings.size and is_reached.size == @listings.size
-  proved require every place in 0..@listings.size {
-    not (is_reached[place] and @joins_places(start, place))
+  require 0 <= start < start_count <= @listings.size, is_reached.size == @listings.size
+
+  spec is_new = every place in 0..@listings.size {
+    not ((old is_reached)[place] and @joins_places(start, place))
   }
 
-  claim @is_piece(result, start_count)
-  claim every other in 0..start_count { result.starts.has(other) == @joins_places(start, other) }
   claim is_reached.size == @listings.size
-  claim every place in 0..@listings.size {
-    is_reached[place] == ((old is_reached)[place] or @joins_places(start, place))
+  claim if is_new { @is_piece(result, start_count) }
+  claim if is_new {
+    every other in 0..start_count { result.starts.has(other) == @joins_places(start, other) }
   }
 
-  claim is_reached.count(reached => reached)
-    == (old is_reached).count(reached => reached) + result.places.size
+  claim if is_new {
+    every place in 0..@listings.size {
+      is_reached[place] == ((old is_reached)[place] or @joins_places(start, place))
+    }
+  }
+
+  claim if is_new {
+    is_reached.count(reached => reached)
+      == (old is_reached).count(reached => reached) + result.places.size
+  }
 
   proof @joins_itself(@listings.key_at(start))
   is_reached[start] = true
@@ -159,10 +167,10 @@ fn Chart.piece_from(self, start: Int, start_count: Size, edit is_reached: List<B
   var places: List<Int> = [start], done = 0, is_complete = true
   while done < places.size {
     decreases is_reached.size - is_reached.count(reached => reached) + places.size - done
-    invariant @is_search(start, places, old is_reached, is_reached)
+    invariant if is_new { @is_search(start, places, old is_reached, is_reached) }
     invariant every place in places[..done] {
       every other in 0..@listings.size {
-        if @links_places(place, other) { places.has(other) }
+        if is_new and @links_places(place, other) { places.has(other) }
       }
     }
 
@@ -172,13 +180,16 @@ fn Chart.piece_from(self, start: Int, start_count: Size, edit is_reached: List<B
     place = places[done]
     done += 1
     spec found = places
+    spec in_other_pieces = is_reached.count(reached => reached) - places.size
     spec was_complete = is_complete
     spec node = @listings.key_at(place)
     neighbors = @listings.value_at(place).neighbors
     for neighbor in neighbors {
-      invariant @is_search(start, places, old is_reached, is_reached) and found.is_prefix_of(places)
+      invariant if is_new { @is_search(start, places, old is_reached, is_reached) }
+      invariant found.is_prefix_of(places)
+      invariant is_reached.count(reached => reached) - places.size == in_other_pieces
       invariant every other in 0..@listings.size {
-        if @links_places(place, other) and not _rest.has(@listings.key_at(other)) {
+        if is_new and @links_places(place, other) and not _rest.has(@listings.key_at(other)) {
           places.has(other)
         }
       }
@@ -196,7 +207,7 @@ fn Chart.piece_from(self, start: Int, start_count: Size, edit is_reached: List<B
         continue
       }
 
-      proof if @links_places(place, other) {
+      proof if is_new and @links_places(place, other) {
         @joins_one_further(@listings.key_at(start), node, neighbor)
       }
 
@@ -209,10 +220,12 @@ fn Chart.piece_from(self, start: Int, start_count: Size, edit is_reached: List<B
 
   starts = places.filter(place => place < start_count)
   piece = Piece { places, starts, is_complete }
-  proof @search_finds_all(start, piece.places)
-  prove @is_piece_of(piece, start)
-  prove every other in piece.starts { @is_piece_of(piece, other) } by {
-    @joins_the_same(@listings.key_at(start), @listings.key_at(other))
+  proof if is_new {
+    @search_finds_all(start, piece.places)
+    prove @is_piece_of(piece, start)
+    prove every other in piece.starts { @is_piece_of(piece, other) } by {
+      @joins_the_same(@listings.key_at(start), @listings.key_at(other))
+    }
   }
 
   piece

@@ -186,6 +186,11 @@ pub fn Survey.next(edit self, random_below: fn(Int) -> Int) -> Node? fails Probl
 
   claim identical(@chart, old @chart)
 
+  // Each step follows a link forward. `Walk.step` sees to the link back.
+  claim before Walk.step<Node>(walking, chart, walker, target) {
+    walking.can_step_to(chart, walker, target)
+  }
+
   if @request is not none { fail :awaiting_answer }
 
   request = try @next_request(random_below)
@@ -194,7 +199,7 @@ pub fn Survey.next(edit self, random_below: fn(Int) -> Int) -> Node? fails Probl
 }
 
 fn Survey.next_request(edit self, random_below: fn(Int) -> Int) -> Request<Node>? fails Problem {
-  proved require @request is none
+  require @request is none
   claim (succeeds and result is none) == (@ending is not none)
   claim if old @ending is not none { @ending == old @ending }
   claim if succeeds { @ending == @true_ending() }
@@ -222,7 +227,7 @@ fn Survey.next_request(edit self, random_below: fn(Int) -> Int) -> Request<Node>
 }
 
 fn Survey.reason_to_end(edit self) -> Ending? {
-  proved require @chart.listings.size >= @starts.size and @request is none
+  require @chart.listings.size >= @starts.size, @request is none
   claim if result is none {
     @walk.choices() > 0 and @lookups() < @budget and @walk.steps < @step_limit()
   } else {
@@ -317,6 +322,9 @@ pub fn Survey.answer(edit self, node: Node, neighbors: [Node], traits: [Text] = 
   }
 
   claim every other: Node { @has_requested(other) == (old self).has_requested(other) }
+  claim before Walk.step<Node>(walking, chart, walker, target) {
+    walking.can_step_to(chart, walker, target)
+  }
 
   request = @request else fail :not_requested
   if request.node != node { fail :not_requested }

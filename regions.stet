@@ -23,13 +23,16 @@ pub fn of<Node: Key + Copy + Owned>(
   walk: Walk,
   pieces: [Piece],
 ) -> List<Region> {
-  proved require every piece in pieces { piece.starts.size > 0 }
-  proved require walk.is_within_reach(chart)
-  proved require every piece in pieces {
+  require pieces.all(piece => piece.starts.size > 0)
+
+  spec are_reachable = walk.is_within_reach(chart) and every piece in pieces {
     every place in piece.places { chart.reaches(walk.start_count, place) }
   }
 
-  claim every region in result { region.is_within_reach(chart, walk.start_count) }
+  claim if are_reachable {
+    every region in result { region.is_within_reach(chart, walk.start_count) }
+  }
+
   claim result.all(region => region.sample is none) == pieces.all(piece => piece.is_complete)
   claim result.sum(region => region.places.size) == pieces.sum(piece => piece.places.size)
 
@@ -39,7 +42,13 @@ pub fn of<Node: Key + Copy + Owned>(
       == pieces[..at].all(done => done.is_complete)
     invariant regions.sum(region => region.places.size) + other_places.size
       == pieces[..at].sum(done => done.places.size)
-    invariant every place in other_places { chart.reaches(walk.start_count, place) }
+    invariant if are_reachable {
+      every place in other_places { chart.reaches(walk.start_count, place) }
+    }
+
+    invariant if are_reachable {
+      every region in regions { region.is_within_reach(chart, walk.start_count) }
+    }
 
     if piece.is_complete {
       regions.push(Region { places: piece.places, sample: none })
@@ -66,8 +75,9 @@ pub fn of<Node: Key + Copy + Owned>(
 // no other start to compare with, each walker is a team, and gets longer to leave the others
 // behind.
 fn sample_from<Node: Key + Copy + Owned>(chart: Chart<Node>, walk: Walk, starts: [Int]) -> Sample {
-  proved require walk.is_within_reach(chart)
-  claim every place, _ in result.visits { chart.reaches(walk.start_count, place) }
+  claim if walk.is_within_reach(chart) {
+    every place, _ in result.visits { chart.reaches(walk.start_count, place) }
+  }
 
   var sample = Sample.new()
   if starts.size == 1 {

@@ -77,10 +77,12 @@ pub fn Walk.visit<Node: Key + Copy + Owned>(
   walker: Int,
   place: Int,
 ) {
-  proved require chart.reaches(@start_count, place)
   claim 0 <= walker < @trails.size
     and @trails == (old @trails).with_item_at(walker, (old @trails)[walker] + [place])
-  claim if (old self).is_within_reach(chart) { @is_within_reach(chart) }
+  claim if (old self).is_within_reach(chart) and chart.reaches(@start_count, place) {
+    @is_within_reach(chart)
+  }
+
   claim @can_move(walker) == (chart.link_count(place) > 0)
   claim every other: Int {
     other == walker or @can_move(other) == (old self).can_move(other)
@@ -115,11 +117,11 @@ pub fn Walk.step<Node: Key + Copy + Owned>(
   walker: Int,
   target: Int,
 ) {
-  proved require chart.has_place(target) and @can_try(chart, walker, chart.listings.key_at(target))
-  proved require @is_within_reach(chart)
-  claim @is_within_reach(chart)
+  spec is_fair = (old self).is_within_reach(chart) and (old self).can_step_to(chart, walker, target)
+
+  claim if is_fair { @is_within_reach(chart) }
   claim every other: Int {
-    if (old self).can_move(other) { @can_move(other) }
+    if is_fair and (old self).can_move(other) { @can_move(other) }
   }
 
   claim @steps == old @steps + 1
@@ -134,7 +136,7 @@ pub fn Walk.step<Node: Key + Copy + Owned>(
     }
 
   here = @place_of(walker)
-  proof if chart.links_places(here, target) {
+  proof if is_fair and chart.links_places(here, target) {
     chart.reaches_one_further(@start_count, here, target)
   }
 
@@ -157,6 +159,16 @@ pub spec fn Walk.can_try<Node: Key + Copy + Owned>(
     and trail.last() is some(here)
     and chart.has_place(here)
     and chart.has_link(chart.listings.key_at(here), target)
+}
+
+// The same, for a target that has been looked up.
+pub spec fn Walk.can_step_to<Node: Key + Copy + Owned>(
+  self,
+  chart: Chart<Node>,
+  walker: Int,
+  target: Int,
+) -> Bool {
+  chart.has_place(target) and @can_try(chart, walker, chart.listings.key_at(target))
 }
 
 // Whether two-way links join every place that a walker has been on to a start.
