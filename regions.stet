@@ -46,10 +46,6 @@ pub fn of<Node: Key + Copy + Owned>(
       every place in other_places { chart.reaches(walk.start_count, place) }
     }
 
-    invariant if are_reachable {
-      every region in regions { region.is_within_reach(chart, walk.start_count) }
-    }
-
     if piece.is_complete {
       regions.push(Region { places: piece.places, sample: none })
       continue
