@@ -86,7 +86,7 @@ These are proved for nodes that are Ints or Texts. A node is *reachable* if two-
 **Reports**
 - A report lists every link that your answers show to run only one way, and no other.
 - A step only takes a walker between two nodes that list each other, and no walker is ever on a node that isn't reachable.
-- Only reachable nodes are counted, sampled or given a weight. No trait or link count is reported unless a reachable node has it. The sums that make shares and an estimated size from those nodes are only tested.
+- Only reachable nodes are counted, sampled or given a weight. No trait or link count is reported unless a reachable node has it. That the sampled nodes all count is only tested, as are the sums that make shares and an estimated size from them.
 - The size is exact just when the graph is explored. It's then the number of reachable nodes in the whole graph, so none is unseen (proved.stet).
 - A size is estimated only if the report's `repeats` is at least `min_repeats`, and is withheld only if it's less. Counting the repeats is only tested.
 - `groups` is the number of different starts that your answers don't join to an earlier start.
