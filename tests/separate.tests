@@ -27,3 +27,16 @@ test "repeats in a small graph don't release the size of a large one beside it" 
   report = graph.report(starts, 520, each(0..5))
   expect report.size == :withheld and report.repeats == 0 and report.groups == 5
 }
+
+test "two small islands whose walkers never meet don't outweigh the mainland" {
+  islands = side_by_side(graphs.with_hubs(500, 2), graphs.with_hubs(500, 3))
+  graph = side_by_side(graphs.with_hubs(19_000, 1), islands)
+  starts = List.filled_by(6, i => 3000 * i + 100) + [19_100, 19_600]
+  expect share_of_first(graph.report(starts, 6000, each(0..3)), 19_000).is_near(0.95, 0.03)
+}
+
+test "a large graph with one walker counts for more than the nodes that it has seen" {
+  graph = side_by_side(graphs.with_hubs(200, 1), graphs.with_hubs(19_800, 2))
+  starts = List.filled_by(7, i => 25 * i) + [10_000]
+  expect share_of_first(graph.report(starts, 800, each(0..3)), 200).is_near(0.01, 0.03)
+}
