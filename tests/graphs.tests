@@ -56,6 +56,12 @@ pub fn clustered(clusters: Size, seed: Int) -> Graph {
   graph
 }
 
+// The first graph's nodes, and then the second's, with no link between them.
+pub fn side_by_side(first: Graph, second: Graph) -> Graph {
+  shifted = second.links.map(links => links.map(node => node + first.links.size))
+  Graph { links: first.links + shifted }
+}
+
 pub type SmallNode = Int where 0 <= it < 7
 
 // A tangle has one-way links, repeated links, links from a node to itself and nodes with no links.

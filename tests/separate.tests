@@ -1,11 +1,5 @@
 import graphwalk
-import ./graphs { Graph }
-
-// The first graph's nodes, and then the second's, with no link between them.
-fn side_by_side(first: Graph, second: Graph) -> Graph {
-  shifted = second.links.map(links => links.map(node => node + first.links.size))
-  Graph { links: first.links + shifted }
-}
+import ./graphs { side_by_side }
 
 // The share that goes to the nodes numbered below `size`.
 fn share_of_first(report: graphwalk.Report<Int>, size: Int) -> F64 {
