@@ -25,6 +25,6 @@
 - A region is a part of the graph that's measured by itself: one that's fully explored, one with 30 repeat encounters for each of its walkers, or all the rest together.
 - Repeats are counted within each region, so a region with one start counts them between that start's walkers. The size is withheld if any unfinished region has too few, and `repeats` is the lowest count.
 - An estimated size is never less than the number of nodes that are known to be reachable.
-- While the size is withheld, regions are weighed against each other by the rough sizes that their few repeats suggest.
+- While "all the rest" has too few repeats, it's weighed against the other regions by a rough size. Walkers that come back over their own ground add only as many nodes to it as that suggests.
 - Once nothing is left to explore, the survey ends without spending the rest of its budget, and the shares are exact.
 - A start that's still to be looked up counts as a group of its own.

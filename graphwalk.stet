@@ -404,7 +404,7 @@ pub fn Survey.report(self) -> Report<Node> {
   }
 
   pieces = @chart.pieces(@starts.size)
-  reachable = regions.of(@chart, @walk, pieces)
+  reachable = regions.of(@chart, @walk, pieces, @options.min_repeats)
   size = regions.total_size(reachable, @options.min_repeats)
 
   // The starts alone aren't a sample of anything.

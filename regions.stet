@@ -6,8 +6,8 @@ import ./shares { Shares, Weighted }
 import ./walk { Walk }
 
 // `places` has the nodes that are known to be in the region. A region that was looked up in full
-// needs no sample.
-pub data Region { places: List<Int>, sample: Sample? }
+// needs no sample. One whose sample has too few repeats to give a size has a rough count instead.
+pub data Region { places: List<Int>, sample: Sample?, rough_count: F64? = none }
 
 // How many nodes are reachable. It's `exact` if they were all looked up.
 pub type GraphSize = exact(Int) | estimated(F64) | withheld
@@ -22,6 +22,7 @@ pub fn of<Node: Key + Copy + Owned>(
   chart: Chart<Node>,
   walk: Walk,
   pieces: [Piece],
+  min_repeats: Int,
 ) -> List<Region> {
   require pieces.all(piece => piece.starts.size > 0)
 
@@ -36,14 +37,16 @@ pub fn of<Node: Key + Copy + Owned>(
   claim result.all(region => region.sample is none) == pieces.all(piece => piece.is_complete)
   claim result.sum(region => region.places.size) == pieces.sum(piece => piece.places.size)
 
-  var regions = List<Region>(), other_places = List<Int>(), other_starts = List<Int>()
+  var regions = List<Region>(), others = List<Piece>()
   for at, piece in pieces {
-    invariant (other_starts.is_empty() and regions.all(region => region.sample is none))
+    invariant (others.is_empty() and regions.all(region => region.sample is none))
       == pieces[..at].all(done => done.is_complete)
-    invariant regions.sum(region => region.places.size) + other_places.size
+    invariant regions.sum(region => region.places.size) + others.sum(other => other.places.size)
       == pieces[..at].sum(done => done.places.size)
     invariant if are_reachable {
-      every place in other_places { chart.reaches(walk.start_count, place) }
+      every other in others {
+        every place in other.places { chart.reaches(walk.start_count, place) }
+      }
     }
 
     if piece.is_complete {
@@ -55,16 +58,60 @@ pub fn of<Node: Key + Copy + Owned>(
     if sample.repeats() >= repeats_per_walker_to_stand_alone * walk.walkers_of(piece.starts).size {
       regions.push(Region { places: piece.places, sample })
     } else {
-      other_places.extend(piece.places)
-      other_starts.extend(piece.starts)
+      others.push(piece)
     }
   }
 
-  if not other_starts.is_empty() {
-    regions.push(Region { places: other_places, sample: sample_from(chart, walk, other_starts) })
+  if not others.is_empty() { regions.push(pooled(chart, walk, others, min_repeats)) }
+  regions
+}
+
+// Makes one region of several unfinished pieces.
+fn pooled<Node: Key + Copy + Owned>(
+  chart: Chart<Node>,
+  walk: Walk,
+  pieces: [Piece],
+  min_repeats: Int,
+) -> Region {
+  claim result.sample is not none and result.places.size == pieces.sum(piece => piece.places.size)
+  claim if walk.is_within_reach(chart) and every piece in pieces {
+    every place in piece.places { chart.reaches(walk.start_count, place) }
+  } {
+    result.is_within_reach(chart, walk.start_count)
   }
 
-  regions
+  places = pieces.flat_map(piece => piece.places)
+  sample = sample_from(chart, walk, pieces.flat_map(piece => piece.starts))
+  if sample.repeats() >= min_repeats { return Region { places, sample } }
+
+  // Walkers that don't meet may be far apart in a large graph, or each shut in a small one. Those
+  // that are shut in come back over their own ground, and count for only what that suggests.
+  per_visit = sample.node_count() / F64(max(sample.visit_count(), 1))
+  rough_count = pieces.sum(piece => {
+    own = sample_by_quarters(chart, walk, piece.starts)
+    if own.repeats() > 0 { return own.node_count() }
+    max(own.node_count(), per_visit * F64(own.visit_count()))
+  })
+
+  Region { places, sample, rough_count }
+}
+
+// Makes each quarter of each trail a team, so that even a lone walker has someone to meet. It meets
+// itself too easily for a size to be released on that.
+fn sample_by_quarters<Node: Key + Copy + Owned>(
+  chart: Chart<Node>,
+  walk: Walk,
+  starts: [Int],
+) -> Sample {
+  var sample = Sample.new()
+  for walker in walk.walkers_of(starts) {
+    trail = warmed_up(walk.trails[walker], 10)
+    for quarter in 0..4 {
+      sample.add(chart, trail[trail.size * quarter / 4..trail.size * (quarter + 1) / 4])
+    }
+  }
+
+  sample
 }
 
 // Walkers from one start meet near it however large the graph is, so they make one team. If there's
@@ -95,7 +142,8 @@ fn warmed_up(trail: [Int], parts: Int) -> [Int] { trail[trail.size.ceil_div(part
 // A region can't be smaller than the part of it that was seen.
 pub fn Region.node_count(self) -> F64 {
   known = F64(@places.size)
-  if @sample is some(sample) { max(known, sample.node_count()) } else { known }
+  sample = @sample else return known
+  max(known, @rough_count else sample.node_count())
 }
 
 // The repeat encounters in the sampled region that has fewest, or none if no region is sampled.

@@ -76,7 +76,8 @@ test "a piece stands alone at 30 repeats for each of its own walkers, and not at
       List.filled_by(repeats, i => if walker % start_count == 0 { 9 } else { 10 + i })
     })
 
-    places = of(chart, walk_over(chart, start_count, visits), pieces).map(region => region.places)
+    places =
+      of(chart, walk_over(chart, start_count, visits), pieces, 30).map(region => region.places)
     if repeats == enough { expect places == [starts, [0]] } else { expect places == [[0] + starts] }
   }
 }
@@ -85,7 +86,7 @@ test "a complete piece needs no sample, and the unfinished ones share their node
   chart = plain_nodes()
   walk = walk_over(chart, 3, [[3], [4], [5]])
   complete = Piece { places: [1, 4], starts: [1], is_complete: true }
-  regions = of(chart, walk, [open_piece([0, 3], [0]), complete, open_piece([2, 5], [2])])
+  regions = of(chart, walk, [open_piece([0, 3], [0]), complete, open_piece([2, 5], [2])], 30)
   expect regions.map(region => region.places) == [[1, 4], [0, 3, 2, 5]]
   expect regions[0].sample is none
   expect regions[1].sample is some(sample) and sample.visits == Map.of_pairs([(3, 1), (5, 1)])

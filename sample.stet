@@ -47,6 +47,8 @@ pub fn Sample.add<Node: Key + Copy + Owned>(edit self, chart: Chart<Node>, place
   @inverse_sum += inverse_sum
 }
 
+pub fn Sample.visit_count(self) -> Int { @visits.values().sum() }
+
 // This counts nodes and not matches, since two walkers at one hub can match any number of times.
 pub fn Sample.repeats(self) -> Int { @repeated.size }
 

@@ -34,3 +34,10 @@ test "a large graph with one walker counts for more than the nodes that it has s
   starts = List.filled_by(7, i => 25 * i) + [10_000]
   expect share_of_first(graph.report(starts, 800, each(0..3)), 200).is_near(0.01, 0.03)
 }
+
+test "many starts without links count for little, even while the others' trails are short" {
+  graph = side_by_side(graphs.Graph.new(100), graphs.with_hubs(50_000, 1))
+  starts = List.filled_by(100, i => i) + List.filled_by(200, i => 300 + 245 * i)
+  report = graph.report(starts, 900, each(0..3))
+  expect report.size == :withheld and share_of_first(report, 100) < 0.01
+}
