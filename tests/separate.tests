@@ -41,3 +41,9 @@ test "many starts without links count for little, even while the others' trails 
   report = graph.report(starts, 900, each(0..3))
   expect report.size == :withheld and share_of_first(report, 100) < 0.01
 }
+
+test "a small graph doesn't give the size of a large one before it stands alone" {
+  graph = side_by_side(graphs.with_hubs(500, 1), graphs.with_hubs(50_000, 2))
+  starts = [100, 200, 300, 400, 10_000, 20_000, 30_000, 40_000]
+  expect graph.report(starts, 600, each(0..3)).size == :withheld
+}
