@@ -60,3 +60,16 @@ test "the mainland counts for at least its walkers, and for its size once the re
     if stage.are_islands_explored { expect share.is_near(by_size, 0.15) }
   }
 }
+
+test "a size that's released takes in the mainland, and isn't many times too large" (
+  mainland_starts: StartCount,
+  islands: Islands,
+  seed: Int,
+) {
+  world = World.new(mainland_starts, islands)
+  for stage in world.stages(seed) {
+    if stage.report.size is :estimated(nodes) {
+      expect 0.33 < nodes / F64(world.graph.links.size) < 3.0
+    }
+  }
+}
