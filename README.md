@@ -66,7 +66,7 @@ The walkers use frontier sampling, which visits a node in proportion to its link
 
 - **Give several unrelated starts.** Walkers from one start stay near each other for a while. In a graph of tight clusters, or one like a line or a grid, they can take their own neighborhood for all that's reachable from there, and **the size can then be far too small,** and the shares only local. Be wary if you gave one start, if `groups` is more than 1 or if the survey ended with `:step_limit`.
 - **A size takes about 10 √n lookups for n nodes,** or twice that from one start. One that has only just been released tends to be low, and can be off by a factor of two, or by much more among tight clusters. The shares aren't withheld, and are rough if the budget is small. There are no error bars.
-- **Starts may be in parts of the graph that aren't linked.** A part counts by its size once it's fully explored or its walkers have met often. Until then it counts by its share of the walkers.
+- **Starts may be in parts of the graph that aren't linked.** A part counts by its size once it's fully explored or its walkers have met often. Until then it counts by its share of the walkers, and with 30 starts or fewer the size is withheld.
 
 A survey of 500,000 lookups, with 16 links each, takes about 3 seconds and 450 MB, apart from the lookups themselves.
 

@@ -31,6 +31,7 @@ pub data Options {
 
   // The size is withheld until there are this many repeat encounters. One is a node that was
   // visited by walkers from different starts, or by different walkers in a region with one start.
+  // Until the starts are all joined, only those that it took to join them count.
   min_repeats: Positive = 30,
 }
 

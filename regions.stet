@@ -5,9 +5,19 @@ import ./sample { Sample }
 import ./shares { Shares, Weighted }
 import ./walk { Walk }
 
-// `places` has the nodes that are known to be in the region. A region that was looked up in full
-// needs no sample. One whose sample has too few repeats to give a size has a rough count instead.
-pub data Region { places: List<Int>, sample: Sample?, rough_count: F64? = none }
+pub data Region {
+  // The nodes that are known to be in it.
+  places: List<Int>,
+
+  // A region that was looked up in full needs no sample.
+  sample: Sample?,
+
+  // How many of the sample's repeats speak for the whole region.
+  repeats: Int = 0,
+
+  // What it's weighed by, if those are too few to give a size.
+  rough_count: F64? = none,
+}
 
 // How many nodes are reachable. It's `exact` if they were all looked up.
 pub type GraphSize = exact(Int) | estimated(F64) | withheld
@@ -56,7 +66,7 @@ pub fn of<Node: Key + Copy + Owned>(
 
     sample = sample_from(chart, walk, piece.starts)
     if sample.repeats() >= repeats_per_walker_to_stand_alone * walk.walkers_of(piece.starts).size {
-      regions.push(Region { places: piece.places, sample })
+      regions.push(Region { places: piece.places, sample, repeats: sample.repeats() })
     } else {
       others.push(piece)
     }
@@ -81,8 +91,14 @@ fn pooled<Node: Key + Copy + Owned>(
   }
 
   places = pieces.flat_map(piece => piece.places)
-  sample = sample_from(chart, walk, pieces.flat_map(piece => piece.starts))
-  if sample.repeats() >= min_repeats { return Region { places, sample } }
+  starts = pieces.flat_map(piece => piece.starts)
+  sample = sample_from(chart, walk, starts)
+
+  // Starts that meet again and again may share a small part of the graph, which says nothing of the
+  // rest. So until they're all joined, only the encounters that it took to join them count.
+  var repeats = sample.repeats()
+  if pieces.size > 1 { repeats = min(repeats, starts.size - pieces.size) }
+  if repeats >= min_repeats { return Region { places, sample, repeats } }
 
   // Walkers that don't meet may be far apart in a large graph, or each shut in a small one. Those
   // that are shut in come back over their own ground, and count for only what that suggests.
@@ -93,7 +109,7 @@ fn pooled<Node: Key + Copy + Owned>(
     max(own.node_count(), per_visit * F64(own.visit_count()))
   })
 
-  Region { places, sample, rough_count }
+  Region { places, sample, repeats, rough_count }
 }
 
 // Makes each quarter of each trail a team, so that even a lone walker has someone to meet. It meets
@@ -148,13 +164,13 @@ pub fn Region.node_count(self) -> F64 {
 
 // The repeat encounters in the sampled region that has fewest, or none if no region is sampled.
 pub fn fewest_repeats(regions: [Region]) -> Int? {
-  regions.filter_map(region => region.sample?.repeats()).min()
+  regions.filter_map(region => region.sample.map(_ => region.repeats)).min()
 }
 
 pub fn total_size(regions: [Region], min_repeats: Int) -> GraphSize {
   // However many repeats one region has, they don't make up for another's.
   claim every region in regions {
-    if region.sample is some(sample) and sample.repeats() < min_repeats { result is :withheld }
+    if region.sample is not none and region.repeats < min_repeats { result is :withheld }
   }
 
   claim (result is :exact(_)) == regions.all(region => region.sample is none)

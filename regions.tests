@@ -92,12 +92,20 @@ test "a complete piece needs no sample, and the unfinished ones share their node
   expect regions[1].sample is some(sample) and sample.visits == Map.of_pairs([(3, 1), (5, 1)])
 }
 
+test "until a region's starts are all joined, only the repeats that it took to join them count" {
+  chart = plain_nodes()
+  walk = walk_over(chart, 3, [[10, 11, 12], [10, 11, 12], [20, 21, 22]])
+  apart = [open_piece([0, 1], [0, 1]), open_piece([2], [2])]
+  expect fewest_repeats(of(chart, walk, apart, 30)) == 1
+  expect fewest_repeats(of(chart, walk, [open_piece([0, 1, 2], [0, 1, 2])], 30)) == 3
+}
+
 // Two teams visit 10 nodes each, from `first` on, which suggests 100 / `repeats` nodes in all.
 fn sampled(chart: Chart<Int>, first: Int, repeats: Int, known: Size) -> Region {
   var sample = Sample.new()
   sample.add(chart, List.filled_by(10, i => first + i))
   sample.add(chart, List.filled_by(10, i => first + 10 - repeats + i))
-  Region { places: List.filled_by(known, i => first + i), sample }
+  Region { places: List.filled_by(known, i => first + i), sample, repeats }
 }
 
 // Their sizes are a count of 10, an estimate of 50, and an estimate of 20 where 40 were seen.
