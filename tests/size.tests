@@ -65,3 +65,9 @@ test "with budget to spare, the size is the exact count of reachable nodes" (
   expect graph.report([starts.0, starts.1], 1000, seed).size
     == :exact(graph.reachable([starts.0, starts.1]).size)
 }
+
+test "a crowd of walkers from one start doesn't take its first few steps for the whole graph" {
+  var survey = Survey<Int>.new([9999], 300, Options { min_walkers: 1000 })
+  _ = graphs.with_hubs(10_000, 1).answer_all(edit survey, 1)
+  expect survey.report().size == :withheld
+}
