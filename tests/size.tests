@@ -71,3 +71,20 @@ test "a crowd of walkers from one start doesn't take its first few steps for the
   _ = graphs.with_hubs(10_000, 1).answer_all(edit survey, 1)
   expect survey.report().size == :withheld
 }
+
+test "however many walkers set out, a size that's released is near the truth" {
+  graph = graphs.with_hubs(20_000, 1)
+  min_walkers = each(2, 8, 60, 200, 1000, 5000, 50_000)
+  seed = each(0..3)
+  starts = List.filled_by(each(1, 2, 5), i => 19_999 - 3000 * i - 700 * seed)
+  var survey = Survey<Int>.new(starts, 12_800, Options { min_walkers })
+  var rng = random.new(seed), next_report = 100
+  while survey.next(n => rng.below(n)) is some(node) {
+    survey.answer(node, graph.links[node])
+    if survey.lookups() < next_report { continue }
+    next_report *= 2
+    if survey.report().size is :estimated(nodes) { expect 0.33 < nodes / 20_000.0 < 3.0 }
+  }
+
+  if min_walkers <= 1000 { expect survey.report().size is :estimated(_) }
+}
