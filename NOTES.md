@@ -25,6 +25,7 @@
 - A region is a part of the graph that's measured by itself: one that's fully explored, one with 30 repeat encounters for each of its walkers, or all the rest together.
 - Repeats are counted within each region, so a region with one start counts them between that start's walkers. The size is withheld if any unfinished region has too few, and `repeats` is the lowest count.
 - Until a region's starts are all known to be joined, it counts no more repeats than it took to join those that are. So with 30 starts or fewer, the size waits until every start is joined to the rest, or is in a region of its own.
+- Where each start has several walkers, a region's repeats count as 0 until there's one for each of its walkers.
 - An estimated size is never less than the number of nodes that are known to be reachable.
 - While "all the rest" has too few repeats, it's weighed against the other regions by a rough size. Walkers that come back over their own ground add only as many nodes to it as that suggests.
 - Once nothing is left to explore, the survey ends without spending the rest of its budget, and the shares are exact.

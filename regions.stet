@@ -93,11 +93,7 @@ fn pooled<Node: Key + Copy + Owned>(
   places = pieces.flat_map(piece => piece.places)
   starts = pieces.flat_map(piece => piece.starts)
   sample = sample_from(chart, walk, starts)
-
-  // Starts that meet again and again may share a small part of the graph, which says nothing of the
-  // rest. So until they're all joined, only the encounters that it took to join them count.
-  var repeats = sample.repeats()
-  if pieces.size > 1 { repeats = min(repeats, starts.size - pieces.size) }
+  repeats = telling_repeats(sample, walk, starts, pieces.size)
   if repeats >= min_repeats { return Region { places, sample, repeats } }
 
   // Walkers that don't meet may be far apart in a large graph, or each shut in a small one. Those
@@ -110,6 +106,17 @@ fn pooled<Node: Key + Copy + Owned>(
   })
 
   Region { places, sample, repeats, rough_count }
+}
+
+// How many of a sample's repeats speak for all of the pieces that its starts are in.
+fn telling_repeats(sample: Sample, walk: Walk, starts: [Int], piece_count: Int) -> Int {
+  // A crowd that shares its starts has its first repeats before it has got away from them.
+  walkers = walk.walkers_of(starts).size
+  if walkers > starts.size and sample.repeats() < walkers { return 0 }
+
+  // Starts that meet again and again may share a small part of the graph, which says nothing of the
+  // rest. So until they're all joined, only the encounters that it took to join them count.
+  if piece_count > 1 { min(sample.repeats(), starts.size - piece_count) } else { sample.repeats() }
 }
 
 // Makes each quarter of each trail a team, so that even a lone walker has someone to meet. It meets

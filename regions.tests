@@ -100,6 +100,14 @@ test "until a region's starts are all joined, only the repeats that it took to j
   expect fewest_repeats(of(chart, walk, [open_piece([0, 1, 2], [0, 1, 2])], 30)) == 3
 }
 
+test "walkers that share a start have no repeats until there's one for each of them" {
+  chart = plain_nodes()
+  for (walkers, repeats) in [(3, 3), (4, 0)] {
+    walk = walk_over(chart, 1, List.filled_by(walkers, _ => List.filled_by(3, i => 10 + i)))
+    expect fewest_repeats(of(chart, walk, [open_piece([0], [0])], 30)) == repeats
+  }
+}
+
 // Two teams visit 10 nodes each, from `first` on, which suggests 100 / `repeats` nodes in all.
 fn sampled(chart: Chart<Int>, first: Int, repeats: Int, known: Size) -> Region {
   var sample = Sample.new()

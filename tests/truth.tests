@@ -35,8 +35,8 @@ fn check_report(report: Report<Int>, graph: Graph, starts: [Int], answered: [Int
   }
 }
 
-fn check_survey(graph: Graph, starts: [Int], budget: Int, steps_per_lookup: Int, seed: Int) {
-  var survey = Survey<Int>.new(starts, budget, Options { steps_per_lookup, min_repeats: 1 })
+fn check_survey(graph: Graph, starts: [Int], budget: Int, options: Options, seed: Int) {
+  var survey = Survey<Int>.new(starts, budget, Options { ..options, min_repeats: 1 })
   var rng = random.new(seed), answered = List<Int>(), draws = 0
   check_report(survey.report(), graph, starts, answered)
   while survey.next(n => {
@@ -52,13 +52,13 @@ fn check_survey(graph: Graph, starts: [Int], budget: Int, steps_per_lookup: Int,
 
   report = survey.report()
   check_report(report, graph, starts, answered)
-  expect draws <= budget * steps_per_lookup
+  expect draws <= budget * options.steps_per_lookup
   if is_explored(graph, starts, answered) {
     expect survey.ending == :explored
   } else if answered.size == budget {
     expect survey.ending == :budget_spent
   } else {
-    expect survey.ending == :step_limit and draws == budget * steps_per_lookup
+    expect survey.ending == :step_limit and draws == budget * options.steps_per_lookup
   }
 
   ending = survey.ending
@@ -76,12 +76,13 @@ test "every report and ending is true of the graph" (
   seed: Int,
 ) {
   for budget in Set.of(starts).size..=8 {
-    for steps_per_lookup in [1, 100] {
+    // Seven nodes can't give eight walkers a repeat each, so an estimated size takes fewer walkers.
+    for (steps_per_lookup, min_walkers) in [(1, 8), (100, 8), (1, 2), (100, 2)] {
       check_survey(
         graphs.tangle(strands),
         starts.map(start => Int(start)),
         budget,
-        steps_per_lookup,
+        Options { steps_per_lookup, min_walkers },
         seed,
       )
     }
@@ -98,13 +99,16 @@ test "every report and ending is true of each graph of three nodes" {
 
   for start_count in 1..=3 {
     for budget in start_count..=4 {
-      check_survey(graph, List.filled_by(start_count, node => node), budget, 1, budget)
+      for min_walkers in [2, 8] {
+        options = Options { steps_per_lookup: 1, min_walkers }
+        check_survey(graph, List.filled_by(start_count, node => node), budget, options, budget)
+      }
     }
   }
 }
 
 test "a size isn't exact while the far end of a path is unseen" {
-  check_survey(graphs.path(9), [0], each(1..=9), 100, 1)
+  check_survey(graphs.path(9), [0], each(1..=9), Options {}, 1)
 }
 
 test "starts that are known to be joined are one group, even while another is to be looked up" {
