@@ -24,3 +24,8 @@ test "a range of link counts includes both ends, and needn't have a top" {
   expect uneven().with_links(1, 2) == 0.875 and uneven().with_links(3, 999) == 0.0
   expect uneven().with_links(2) == 0.75
 }
+
+test "nine ninths don't add up to more than 1" {
+  link_counts = List.filled_by(9, links => LinkCountShare { links, share: 1.0 / 9.0 })
+  expect Shares { traits: Map(), link_counts }.with_links(0) == 1.0
+}
