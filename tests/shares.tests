@@ -76,3 +76,13 @@ test "at any budget, the shares are fractions of reachable nodes alone" (
     if not reachable.has(node) { expect shares.of_trait("node {node}") == 0.0 }
   }
 }
+
+test "every share that a caller can ask for is from 0 to 1" (seed: Int) {
+  shares = shares_in(graphs.with_hubs(300, seed).report([0], 100, seed))
+  var found = shares.traits.values() + shares.link_counts.map(row => row.share)
+  for low in shares.link_counts {
+    for high in shares.link_counts { found.push(shares.with_links(low.links, high.links)) }
+  }
+
+  for share in found { expect 0.0 <= share <= 1.0 }
+}
