@@ -51,7 +51,8 @@ pub fn Shares.mean_links(self) -> F64 { @link_counts.sum(row => F64(row.links) *
 
 // The share of nodes whose link count is from `low` to `high`, including both.
 pub fn Shares.with_links(self, low: Int, high: Int = Int.max_value()) -> F64 {
-  @link_counts.sum(row => if low <= row.links <= high { row.share } else { 0.0 })
+  share = @link_counts.sum(row => if low <= row.links <= high { row.share } else { 0.0 })
+  min(share, 1.0)  // Rounding can take the sum just past 1.
 }
 
 spec fn any_has_trait<Node: Key + Copy + Owned>(
