@@ -76,7 +76,7 @@ pub fn of<Node: Key + Copy + Owned>(
   regions
 }
 
-// Makes one region of several unfinished pieces.
+// Makes one region of the unfinished pieces that don't stand alone.
 fn pooled<Node: Key + Copy + Owned>(
   chart: Chart<Node>,
   walk: Walk,
@@ -97,7 +97,8 @@ fn pooled<Node: Key + Copy + Owned>(
   if repeats >= min_repeats { return Region { places, sample, repeats } }
 
   // Walkers that don't meet may be far apart in a large graph, or each shut in a small one. Those
-  // that are shut in come back over their own ground, and count for only what that suggests.
+  // that are shut in come back over their own ground, and count for only what that suggests. The
+  // others get their part of the whole sample's count, which is 0 if there's just one walker.
   per_visit = sample.node_count() / F64(max(sample.visit_count(), 1))
   rough_count = pieces.sum(piece => {
     own = sample_by_quarters(chart, walk, piece.starts)
@@ -126,6 +127,10 @@ fn sample_by_quarters<Node: Key + Copy + Owned>(
   walk: Walk,
   starts: [Int],
 ) -> Sample {
+  claim if walk.is_within_reach(chart) {
+    every place, _ in result.visits { chart.reaches(walk.start_count, place) }
+  }
+
   var sample = Sample.new()
   for walker in walk.walkers_of(starts) {
     trail = warmed_up(walk.trails[walker], 10)
