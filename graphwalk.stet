@@ -397,6 +397,8 @@ pub fn Survey.report(self) -> Report<Node> {
     // A start that's still to be looked up isn't known to be joined to any other.
     answered = @chart.listings.size
     groups = @chart.pieces(answered).size + @starts.size - answered
+
+    // Each further start adds one group.
     prove every count in answered..@starts.size + 1 {
       @chart.group_count(count) == @chart.group_count(answered) + count - answered
     }
