@@ -51,7 +51,7 @@ A node can be any type that can be a Map's key, such as Int or Text. A trait is 
 |-|-|
 | `shares` | `traits` and `link_counts`, with `of_trait(name)`, `with_links(low, high)` and `mean_links()`. It's none until there's something to go on. |
 | `size` | `:exact(n)` if every reachable node and all of their neighbors were looked up, or else `:estimated(n)` or `:withheld`. |
-| `repeats` | The repeat encounters behind the size. |
+| `repeats` | The repeat encounters that count toward the size. It can fall as the survey goes on, and a size that was given can be withheld again. |
 | `groups` | How many groups the starts are in. It's 1 once they're all known to be joined. |
 | `one_way_links` | Each link between two looked-up nodes that only one of them lists. |
 
@@ -65,8 +65,9 @@ A node can be any type that can be a Map's key, such as Int or Text. A trait is 
 The walkers use frontier sampling, which visits a node in proportion to its link count, so each visit is weighted by the inverse of that count. The size comes from how often different walkers visit the same node. The results describe only the nodes that two-way links join to your starts.
 
 - **Give several unrelated starts.** Walkers from one start stay near each other for a while. In a graph of tight clusters, or one like a line or a grid, they can take their own neighborhood for all that's reachable from there, and **the size can then be far too small,** and the shares only local. Be wary if you gave one start, if `groups` is more than 1 or if the survey ended with `:step_limit`.
-- **A size takes about 10 √n lookups for n nodes,** or twice that from one start. One that has only just been released tends to be low, and can be off by a factor of two, or by much more among tight clusters. The shares aren't withheld, and are rough if the budget is small. There are no error bars.
-- **Starts may be in parts of the graph that aren't linked.** A part counts by its size once it's fully explored or its walkers have met often. Until then it counts by its share of the walkers, and with 30 starts or fewer the size is withheld.
+- **A size takes about 10 √n lookups for n nodes,** or twice that from one start. One that has only just been released tends to be low, and can be off by a factor of two. Among tight clusters or on a grid, it can be ten times too large, even from several starts. The shares aren't withheld, and are rough if the budget is small. There are no error bars.
+- **Starts may be in parts of the graph that aren't linked.** A part counts by its size once it's fully explored or its walkers have met often. The other parts count by their shares of the walkers that are in them. The size waits for them, unless you gave more starts than `min_repeats`. It can then be far too small while `groups` is more than 1.
+- **Don't start at an index page.** A walker tries a node's links until one of them leads back. If thousands of them run one way, that can take the whole budget, and the shares may describe that node alone.
 
 A survey of 500,000 lookups, with 16 links each, takes about 3 seconds and 450 MB, apart from the lookups themselves.
 
@@ -88,14 +89,15 @@ These are proved for nodes that are Ints or Texts. A node is *reachable* if two-
 - A step only takes a walker between two nodes that list each other, and no walker is ever on a node that isn't reachable.
 - Only reachable nodes are counted, sampled or given a weight. No trait or link count is reported unless a reachable node has it. That the sampled nodes all count is only tested, as are the sums that make shares and an estimated size from them.
 - The size is exact just when the graph is explored. It's then the number of reachable nodes in the whole graph, so none is unseen (proved.stet).
-- A size is estimated only if the report's `repeats` is at least `min_repeats`, and is withheld only if it's less. Counting the repeats is only tested.
+- A size is estimated only if the report's `repeats` is at least `min_repeats`, and is withheld only if it's less. Which encounters count as repeats, and the counting of them, are only tested.
 - `groups` is the number of different starts that your answers don't join to an earlier start.
 
 **Where the proofs stop.** They're about calls that don't panic or run out of memory. Indexes and arithmetic that aren't proved safe are checked at run time. For `random_below`, they use a function that hands out any list of numbers. proved.stet's whole graph is finite, and doesn't change during the survey.
 
 ## What's only tested
 - That every link of every walker's node is equally likely to be tried, and that the weights undo the pull of well-linked nodes.
-- That the estimates are near the truth, on graphs with hubs, one-way links and separate parts, of up to 200 million nodes.
+- That the estimates are near the truth, on graphs with hubs, one-way links and separate parts, of up to 200 million nodes, and with few walkers or many.
+- That every share is from 0 to 1.
 - That an explored graph's shares are exact, and that an estimated size is at least the number of nodes known to be reachable. Both are compared with a plain search after every call, on small generated graphs at every budget (tests/truth.tests).
 - Which part of a trail is dropped, when a part of the graph is measured by itself, and how the parts are weighed and added up.
 - The options' defaults, the number of walkers, and that the starts are looked up in the order given.
