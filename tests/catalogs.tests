@@ -26,16 +26,35 @@ pub data Catalog {
 }
 
 // Its index lists the products that list it back, and `missing` nodes that don't exist.
-pub fn with_missing(products: Size, missing: Size, lists_back_every: Int = Int.max_value()) -> Catalog {
+pub fn with_missing(
+  products: Size,
+  missing: Size,
+  lists_back_every: Int = Int.max_value(),
+) -> Catalog {
   listed = List.filled_by((products - 1) / lists_back_every + 1, i => i * lists_back_every)
-  Catalog { products, index_lists: listed + List.filled_by(missing, i => products + i), lists_back_every }
+  Catalog {
+    products,
+    index_lists: listed + List.filled_by(missing, i => products + i),
+    lists_back_every,
+  }
 }
 
-pub data Outcome { report: Report<Int>, ending: Ending?, lookups: Int, missing: Int }
+// `missing` is how many of the lookups were of nodes that don't exist.
+pub data Outcome { report: Report<Int>, ending: Ending?, lookups: Int, missing: Int, steps: Int }
 
-pub fn Catalog.survey(self, starts: [Int], budget: Int, seed: Int, options: Options = Options {}) -> Outcome {
-  var survey = Survey<Int>.new(starts, budget, options), rng = random.new(seed), missing = 0
-  while survey.next(n => rng.below(n)) is some(node) {
+pub fn Catalog.survey(
+  self,
+  starts: [Int],
+  budget: Int,
+  seed: Int,
+  options: Options = Options {},
+) -> Outcome {
+  var survey = Survey<Int>.new(starts, budget, options), rng = random.new(seed)
+  var missing = 0, steps = 0
+  while survey.next(n => {
+    steps += 1
+    rng.below(n)
+  }) is some(node) {
     if node == index {
       survey.answer(node, @index_lists, ["index"])
     } else if node >= @products {
@@ -48,7 +67,13 @@ pub fn Catalog.survey(self, starts: [Int], budget: Int, seed: Int, options: Opti
     }
   }
 
-  Outcome { report: survey.report(), ending: survey.ending, lookups: survey.lookups(), missing }
+  Outcome {
+    report: survey.report(),
+    ending: survey.ending,
+    lookups: survey.lookups(),
+    missing,
+    steps,
+  }
 }
 
 pub fn Outcome.share(self, name: Str) -> F64 {

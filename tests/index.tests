@@ -1,4 +1,5 @@
 // Surveys catalogs that have an index page, whose links nearly all run one way.
+import graphwalk { Options }
 import ./catalogs { Catalog, draw, index, with_missing }
 
 test "an index that lists every product doesn't take all the shares" {
@@ -21,4 +22,53 @@ test "with enough budget, every one of an index's links is still tried" {
   expect outcome.ending == :explored and outcome.lookups == 602
   expect outcome.report.size == :exact(102) and outcome.report.one_way_links.size == 500
   expect outcome.share("index") == 1.0 / 102.0
+}
+
+test "a crowd that starts on an index doesn't spend a lookup each to learn of its links" {
+  seed = each(0..3)
+  starts = [index] + draw(7, 100_003, seed)
+  outcome = with_missing(100_003, 100_000).survey(starts, 200, seed, Options { min_walkers: 1000 })
+  expect outcome.missing <= 100
+}
+
+// How walkers come to the index. They start on it, start beside it, or find it from anywhere.
+table Approach  | starts: List<Int> | lists_back_every: Int {
+  on            | [index]           | Int.max_value()
+  beside        | [0]               | Int.max_value()
+  on_and_beside | [index, 0]        | 100
+  from_some     | []                | 10
+  from_all      | []                | 1
+}
+
+type MissingCount = Int where 0 <= it <= 200_000
+type StartCount = Int where 1 <= it <= 30
+type WalkerCount = Int where 2 <= it <= 100
+
+test "however many one-way links a node has, and however it's met, the others go on walking" (
+  missing: MissingCount,
+  approach: Approach,
+  start_count: StartCount,
+  min_walkers: WalkerCount,
+  seed: Int,
+) {
+  set_time_limit(120s)
+  catalog = with_missing(10_007, missing, approach.lists_back_every)
+  starts = approach.starts + draw(start_count, 10_007, seed)
+  outcome = catalog.survey(starts, 2000, seed, Options { min_walkers })
+  expect outcome.ending == :budget_spent
+  expect outcome.missing < outcome.lookups / 2 and outcome.missing < outcome.steps / 4
+  expect outcome.share("on sale").is_near(0.25, 0.08)
+}
+
+test "however a node with many one-way links is met, enough budget explores the graph" (
+  approach: Approach,
+  start_count: StartCount,
+  min_walkers: WalkerCount,
+  seed: Int,
+) {
+  set_time_limit(120s)
+  starts = approach.starts + draw(start_count, 31, seed)
+  outcome = with_missing(31, 200, approach.lists_back_every)
+    .survey(starts, 2000, seed, Options { min_walkers })
+  expect outcome.report.size == :exact(32) and outcome.report.one_way_links.size == 200
 }

@@ -1,5 +1,6 @@
 import graphwalk { Options, Problem, Survey }
-import ./graphs { SmallNode, Strand }
+import random
+import ./graphs { Graph, SmallNode, Strand }
 
 test "a survey needs a start, and a budget that covers each different one" {
   expect Survey<Int>.new([], 10) fails :no_starts
@@ -24,6 +25,41 @@ test "the same random numbers make the same requests, and others make others" {
   })
 
   expect runs[0] == runs[1] and runs[0] != runs[2]
+}
+
+// The requests of plain frontier sampling with eight walkers, up to the first try of a one-way
+// link.
+fn plain_requests(graph: Graph, starts: [Int], steps: Int, seed: Int) -> List<Int> {
+  var rng = random.new(seed), asked = Set.of(starts)
+  var walkers = List.filled_by(8, walker => starts[walker % starts.size])
+  for _ in 0..steps {
+    var moves = List<(Int, Int)>()
+    for walker, from in walkers {
+      for to in Set.of(graph.links[from]) {
+        if to != from { moves.push((walker, to)) }
+      }
+    }
+
+    if moves.is_empty() { break }
+    (walker, to) = moves[rng.below(moves.size)]
+    asked.add(to)
+    if not graph.links[to].has(walkers[walker]) { break }
+    walkers[walker] = to
+  }
+
+  asked.keys()
+}
+
+test "until a one-way link is tried, the requests are those of plain frontier sampling" (
+  one_way_count: u8,
+  seed: Int,
+) {
+  var graph = graphs.side_by_side(graphs.with_hubs(500, 1), Graph.new(one_way_count))
+  for to in 500..graph.links.size { graph.links[5].push(to) }
+
+  var survey = Survey<Int>.new([499, 250], 102)
+  expected = plain_requests(graph, [499, 250], 100, seed)
+  expect graph.answer_all(edit survey, seed)[..expected.size] == expected
 }
 
 test "a call that's out of turn is refused, and the survey can carry on" {
