@@ -17,11 +17,14 @@
 7. The survey ends, whatever the graph and the random numbers are.
 8. A size that's called exact is the number of reachable nodes, with none left unseen.
 9. The survey never stops without a reason, and the reason that I'm given is true.
+10. One node's one-way links never keep the other walkers from walking, however many it has.
 
 ## Other rules that a user would notice
 - A start, a neighbor or a trait that's given twice counts once, and a node's link to itself is ignored.
 - The starts are looked up first, in the order given.
 - A request counts against the budget when it's made, whether or not it's answered.
+- A node is stuck once the one-way links tried there in a row, times its link count, come to 2,500, and until a walker leaves it.
+- Each one-way link that's tried at a stuck node holds all stuck nodes for 40 more steps, or 4 if it took no lookup. No walker steps onto a held node, and one that stays on it rests. A resting walker gets turns as if it had one link, and spends a step on waking before it tries another.
 - The first tenth of each walker's trail isn't counted, or the first half where all of a region's walkers share one start.
 - A region is a part of the graph that's measured by itself: one that's fully explored, one with 30 repeat encounters for each of its walkers, or all the rest together.
 - Repeats are counted within each region, so a region with one start counts them between that start's walkers. The size is withheld if any unfinished region has too few, and `repeats` is the lowest count.

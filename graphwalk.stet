@@ -188,7 +188,7 @@ pub fn Survey.next(edit self, random_below: fn(Int) -> Int) -> Node? fails Probl
   claim identical(@chart, old @chart)
 
   // Each step follows a link forward. `Walk.step` sees to the link back.
-  claim before Walk.step<Node>(walking, chart, walker, target) {
+  claim before Walk.step<Node>(walking, chart, walker, target, _) {
     walking.can_step_to(chart, walker, target)
   }
 
@@ -219,7 +219,11 @@ fn Survey.next_request(edit self, random_below: fn(Int) -> Int) -> Request<Node>
     choice = random_below(choices)
     if not 0 <= choice < choices { fail :bad_random_number(choice) }
 
-    move = @walk.move(@chart, choice)
+    move = @walk.move(@chart, choice) else {
+      @walk.wake(@chart, choice)
+      continue
+    }
+
     target = @chart.listings.position(move.target)
       else return Request { node: move.target, walker: move.walker }
 
@@ -323,7 +327,7 @@ pub fn Survey.answer(edit self, node: Node, neighbors: [Node], traits: [Text] = 
   }
 
   claim every other: Node { @has_requested(other) == (old self).has_requested(other) }
-  claim before Walk.step<Node>(walking, chart, walker, target) {
+  claim before Walk.step<Node>(walking, chart, walker, target, _) {
     walking.can_step_to(chart, walker, target)
   }
 
@@ -332,7 +336,7 @@ pub fn Survey.answer(edit self, node: Node, neighbors: [Node], traits: [Text] = 
 
   place = @chart.add(node, neighbors, traits)
   if request.walker is some(walker) {
-    @walk.step(@chart, walker, place)
+    @walk.step(@chart, walker, place, took_lookup: true)
   } else {
     proof @chart.reaches_a_start(@starts.size, place)
     proof @chart.lone_node_is_explored(place)

@@ -1,8 +1,10 @@
 // Steers the walkers by frontier sampling (Ribeiro and Towsley, 2010). Each step picks one link,
 // with equal chances, from all the links of the nodes that the walkers stand on. In the long run,
-// a node is then visited in proportion to its link count.
+// a node is then visited in proportion to its link count. The exception is a node that's held for
+// its one-way links: its walkers seldom get a turn, and the others keep off it.
 import ./chart { Chart }
 import ./lottery { Lottery }
+import ./traps { Traps }
 
 pub type Walk {
   // For each walker, the place where it started and then the place where each step left it.
@@ -12,8 +14,10 @@ pub type Walk {
   // Walkers are dealt to the starts in turn.
   pub readonly start_count: Size,
 
-  // A walker holds a ticket for each link of the node that it stands on.
+  // A walker holds a ticket for each link of the node that it stands on. One that finds its node
+  // held rests, with a single ticket, until that ticket is drawn.
   lottery: Lottery,
+  pub readonly traps: Traps,
 }
   claim @lottery.held.size == @trails.size
   claim 1 <= @start_count <= @trails.size and @trails.size % @start_count == 0
@@ -29,7 +33,7 @@ pub fn Walk.new(start_count: Size, min_walkers: Size) -> Walk {
 
   walkers = min_walkers.round_up(start_count)
   trails = List.filled(walkers, List<Int>())
-  Walk { trails, steps: 0, start_count, lottery: Lottery.new(walkers) }
+  Walk { trails, steps: 0, start_count, lottery: Lottery.new(walkers), traps: Traps.new() }
 }
 
 // The walkers that belong to these starts.
@@ -89,7 +93,8 @@ pub fn Walk.visit<Node: Key + Copy + Owned>(
   }
 
   @trails[walker].push(place)
-  @lottery.set(walker, chart.link_count(place))
+  links = chart.link_count(place)
+  @lottery.set(walker, if @traps.is_held(place, @steps) { min(links, 1) } else { links })
 }
 
 // How many moves there are to choose from.
@@ -100,22 +105,39 @@ pub fn Walk.choices(self) -> Int {
   @lottery.total
 }
 
-pub fn Walk.move<Node: Key + Copy + Owned>(self, chart: Chart<Node>, choice: Int) -> Move<Node> {
+// Returns none if the choice is a resting walker's, since one ticket can't pick among its links.
+pub fn Walk.move<Node: Key + Copy + Owned>(self, chart: Chart<Node>, choice: Int) -> Move<Node>? {
   require 0 <= choice < @choices()
-  claim @can_try(chart, result.walker, result.target)
+  claim if result is some(move) { @can_try(chart, move.walker, move.target) }
 
   winner = @lottery.winner(choice)
   neighbors = chart.listings.value_at(@place_of(winner.holder)).neighbors
+  if @lottery.held[winner.holder] < neighbors.size { return none }
   Move { walker: winner.holder, target: neighbors.key_at(winner.offset) }
 }
 
-// Moves a walker to the neighbor at `target`, unless the link runs only one way. The walker then
-// visits its own node again, which keeps that node's visits in proportion to its link count.
+// Spends a step on giving the chosen walker its tickets back.
+pub fn Walk.wake<Node: Key + Copy + Owned>(edit self, chart: Chart<Node>, choice: Int) {
+  require 0 <= choice < @choices(), @move(chart, choice) is none
+  claim @steps == old @steps + 1
+  claim every other: Int {
+    if (old self).can_move(other) { @can_move(other) }
+  }
+
+  walker = @lottery.winner(choice).holder
+  @lottery.set(walker, chart.link_count(@place_of(walker)))
+  @steps += 1
+}
+
+// Moves a walker to the neighbor at `target`, unless the link runs only one way or that neighbor is
+// held. The walker then visits its own node again, which keeps that node's visits in proportion to
+// its link count.
 pub fn Walk.step<Node: Key + Copy + Owned>(
   edit self,
   chart: Chart<Node>,
   walker: Int,
   target: Int,
+  took_lookup: Bool = false,
 ) {
   spec is_fair = (old self).is_within_reach(chart) and (old self).can_step_to(chart, walker, target)
 
@@ -129,7 +151,7 @@ pub fn Walk.step<Node: Key + Copy + Owned>(
     == if chart.has_link(
       chart.listings.key_at(target),
       chart.listings.key_at((old self).place_of(walker)),
-    ) {
+    ) and not (old @traps).is_held(target, old @steps) {
       target
     } else {
       (old self).place_of(walker)
@@ -140,8 +162,26 @@ pub fn Walk.step<Node: Key + Copy + Owned>(
     chart.reaches_one_further(@start_count, here, target)
   }
 
-  @visit(chart, walker, if chart.lists(target, here) { target } else { here })
+  is_two_way = chart.lists(target, here)
+  crosses = is_two_way and not @traps.is_held(target, @steps)
+  if crosses { @traps.leave(here) }
+  if not is_two_way { @miss(here, chart.link_count(here), took_lookup) }
+  @visit(chart, walker, if crosses { target } else { here })
   @steps += 1
+}
+
+// Records a try of a one-way link. A start may have a crowd on it, which mustn't each spend a
+// lookup to learn that it's a trap.
+fn Walk.miss(edit self, place: Int, links: Size, took_lookup: Bool) {
+  claim every other: Int { @can_move(other) == (old self).can_move(other) }
+
+  is_new_trap = @traps.miss(place, links, @steps, took_lookup)
+  if not (is_new_trap and place < @start_count) { return }
+  for walker in @walkers_from(place) {
+    invariant every other: Int { @can_move(other) == (old self).can_move(other) }
+
+    if @place_of(walker) == place { @lottery.set(walker, min(@lottery.held[walker], 1)) }
+  }
 }
 
 fn Walk.place_of(self, walker: Int) -> Int {

@@ -1,0 +1,22 @@
+test "the more links a node has, the fewer misses in a row make it a trap" {
+  (links, misses) = each((10, 250), (50, 50), (2499, 2), (2500, 1))
+  var traps = Traps.new()
+  for miss in 1..=misses + 1 { expect traps.miss(7, links, miss, false) == (miss == misses) }
+  expect traps.places.keys() == [7]
+}
+
+test "misses aren't in a row if a walker has left in between" {
+  var traps = Traps.new()
+  expect not traps.miss(7, 2000, 0, true)
+  traps.leave(7)
+  expect not traps.miss(7, 2000, 2, true) and not traps.is_held(7, 3)
+}
+
+test "stuck nodes, and no others, are held for 40 steps after a lookup and 4 after a free step" {
+  var traps = Traps.new()
+  _ = traps.miss(7, 2500, 1000, took_lookup: true)
+  _ = traps.miss(8, 2500, 1001, took_lookup: false)
+  place = each(7, 8)
+  expect traps.is_held(place, 1043) and not traps.is_held(place, 1044)
+  expect not traps.is_held(9, 1002)
+}
