@@ -72,3 +72,11 @@ test "however a node with many one-way links is met, enough budget explores the 
     .survey(starts, 2000, seed, Options { min_walkers })
   expect outcome.report.size == :exact(32) and outcome.report.one_way_links.size == 200
 }
+
+test "an index that's joined to the rest counts as one node, in the size and in the shares" {
+  seed = each(0..5)
+  outcome = with_missing(1009, 100_000).survey([index, 0] + draw(6, 1009, seed), 1500, seed)
+  :estimated(nodes) = outcome.report.size else panic("the size wasn't estimated")
+  expect 1000.0 < nodes < 1200.0
+  expect (outcome.share("index") * nodes).is_near(1.0, 1e-9)
+}
