@@ -80,3 +80,23 @@ test "an index that's joined to the rest counts as one node, in the size and in 
   expect 1000.0 < nodes < 1200.0
   expect (outcome.share("index") * nodes).is_near(1.0, 1e-9)
 }
+
+type ManyMissing = Int where 3000 <= it <= 200_000
+
+test "however many one-way links a node has, and however it's met, it counts as about one node" (
+  missing: ManyMissing,
+  approach: Approach,
+  start_count: StartCount,
+  min_walkers: WalkerCount,
+  seed: Int,
+) {
+  set_time_limit(120s)
+  catalog = with_missing(1009, missing, approach.lists_back_every)
+  starts = approach.starts + draw(start_count, 1009, seed)
+  outcome = catalog.survey(starts, 2500, seed, Options { min_walkers })
+  expect 0.5 < outcome.share("index") * 1010.0 < 3.0
+
+  // The size may still be waiting for the index to be joined.
+  :estimated(nodes) = outcome.report.size else return
+  expect 1.0 / 1.5 < nodes / 1010.0 < 1.5
+}

@@ -29,6 +29,16 @@ test "one-way links don't skew the shares, and the nodes beyond them don't count
   expect runs.all(run => run.of_trait("node 5099") == 0.0)
 }
 
+test "nodes whose links nearly all run one way stand for the unseen ones like them" {
+  var graph = graphs.side_by_side(graphs.with_hubs(20_000, 1), graphs.Graph.new(150))
+  for node in 0..20_000 by 2 {
+    graph.links[node].extend(List.filled_by(150, i => 20_000 + i))
+  }
+
+  runs = List.filled_by(5, seed => shares_in(graph.report([19_999], 2000, seed)))
+  expect (runs.sum(run => run.of_trait("even")) / 5.0).is_near(0.5, 0.03)
+}
+
 test "a start in a tiny piece counts for only that piece's nodes" {
   var graph = graphs.with_hubs(5000, 1)
   graph.add_clique(1)

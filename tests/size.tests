@@ -88,3 +88,11 @@ test "however many walkers set out, a size that's released is near the truth" {
 
   if min_walkers <= 1000 { expect survey.report().size is :estimated(_) }
 }
+
+test "the size is near the truth where most of every node's links run one way" {
+  var graph = graphs.side_by_side(graphs.with_hubs(5000, 1), graphs.Graph.new(150))
+  for node in 0..5000 { graph.links[node].extend(List.filled_by(150, i => 5000 + i)) }
+
+  sizes = List.filled_by(5, seed => estimated(graph.report([4999, 4000, 3000, 2000], 2000, seed)))
+  expect 4000.0 < sizes.sum() / 5.0 < 6000.0
+}
