@@ -25,6 +25,8 @@
 - A request counts against the budget when it's made, whether or not it's answered.
 - A node is stuck once the one-way links tried there in a row, times its link count, come to 2,500, and until a walker leaves it.
 - Each one-way link that's tried at a stuck node holds all stuck nodes for 40 more steps, or 4 if it took no lookup. No walker steps onto a held node, and one that stays on it rests. A resting walker gets turns as if it had one link, and spends a step on waking before it tries another.
+- A start that has been stuck counts as just one node in the shares, and visits to it aren't counted. Any other node that has been stuck counts as at least one. Like every visited node, it may also stand for unseen ones.
+- Once any node has been stuck, nodes with more than 20 links have less say in an estimated size.
 - The first tenth of each walker's trail isn't counted, or the first half where all of a region's walkers share one start.
 - A region is a part of the graph that's measured by itself: one that's fully explored, one with 30 repeat encounters for each of its walkers, or all the rest together.
 - Repeats are counted within each region, so a region with one start counts them between that start's walkers. The size is withheld if any unfinished region has too few, and `repeats` is the lowest count.

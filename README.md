@@ -67,7 +67,7 @@ The walkers use frontier sampling, which visits a node in proportion to its link
 - **Give several unrelated starts.** Walkers from one start stay near each other for a while. In a graph of tight clusters, or one like a line or a grid, they can take their own neighborhood for all that's reachable from there, and **the size can then be far too small,** and the shares only local. Be wary if you gave one start, if `groups` is more than 1 or if the survey ended with `:step_limit`.
 - **A size takes about 10 √n lookups for n nodes,** or twice that from one start. One that has only just been released tends to be low, and can be off by a factor of two. Among tight clusters or on a grid, it can be ten times too large, even from several starts. The shares aren't withheld, and are rough if the budget is small. There are no error bars.
 - **Starts may be in parts of the graph that aren't linked.** A part counts by its size once it's fully explored or its walkers have met often. The other parts count by their shares of the walkers that are in them. The size waits for them, unless you gave more starts than `min_repeats`. It can then be far too small while `groups` is more than 1.
-- **You may start at an index page,** or come upon one. Where a walker keeps finding one-way links, it gets few turns and the others keep off its node. An index with 100,000 dead links, beside seven other starts, takes about 60 of 1,000 lookups. It takes more where the others seldom find anything new, as on a line or in a huge crowd. No link is given up for good, and the size may wait for the index to be joined.
+- **You may start at an index page,** or come upon one. Where a walker keeps finding one-way links, it gets few turns and the others keep off its node. An index with 100,000 dead links, beside seven other starts, takes about 60 of 1,000 lookups. It takes more where the others seldom find anything new, as on a line or in a huge crowd. No link is given up for good, and the size may wait for the index to be joined. If such nodes are common and each walker takes only a few steps, their share tends to be low.
 
 A survey of 500,000 lookups, with 16 links each, takes about 3 seconds and 450 MB, apart from the lookups themselves.
 
@@ -96,7 +96,7 @@ These are proved for nodes that are Ints or Texts. A node is *reachable* if two-
 
 ## What's only tested
 - That every link of every walker's node is equally likely to be tried, until a one-way link is, and that the weights undo the pull of well-linked nodes.
-- That a node's one-way links don't keep the other walkers from walking, and that enough budget still explores the graph.
+- That a node's one-way links don't keep the other walkers from walking, that it counts as about one node, and that enough budget still explores the graph.
 - That the estimates are near the truth, on graphs with hubs, one-way links and separate parts, of up to 200 million nodes, and with few walkers or many.
 - That every share is from 0 to 1.
 - That an explored graph's shares are exact, and that an estimated size is at least the number of nodes known to be reachable. Both are compared with a plain search after every call, on small generated graphs at every budget (tests/truth.tests).

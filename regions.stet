@@ -17,6 +17,9 @@ pub data Region {
 
   // What it's weighed by, if those are too few to give a size.
   rough_count: F64? = none,
+
+  // Those of its places where a walker has been stuck.
+  traps: Set<Int> = Set(),
 }
 
 // How many nodes are reachable. It's `exact` if they were all looked up.
@@ -66,7 +69,8 @@ pub fn of<Node: Key + Copy + Owned>(
 
     sample = sample_from(chart, walk, piece.starts)
     if sample.repeats() >= repeats_per_walker_to_stand_alone * walk.walkers_of(piece.starts).size {
-      regions.push(Region { places: piece.places, sample, repeats: sample.repeats() })
+      traps = traps_among(walk, piece.places)
+      regions.push(Region { places: piece.places, sample, repeats: sample.repeats(), traps })
     } else {
       others.push(piece)
     }
@@ -94,7 +98,8 @@ fn pooled<Node: Key + Copy + Owned>(
   starts = pieces.flat_map(piece => piece.starts)
   sample = sample_from(chart, walk, starts)
   repeats = telling_repeats(sample, walk, starts, pieces.size)
-  if repeats >= min_repeats { return Region { places, sample, repeats } }
+  traps = traps_among(walk, places)
+  if repeats >= min_repeats { return Region { places, sample, repeats, traps } }
 
   // Walkers that don't meet may be far apart in a large graph, or each shut in a small one. Those
   // that are shut in come back over their own ground, and count for only what that suggests. The
@@ -106,7 +111,11 @@ fn pooled<Node: Key + Copy + Owned>(
     max(own.node_count(), per_visit * F64(own.visit_count()))
   })
 
-  Region { places, sample, repeats, rough_count }
+  Region { places, sample, repeats, rough_count, traps }
+}
+
+fn traps_among(walk: Walk, places: [Int]) -> Set<Int> {
+  Set.of(places.filter(place => walk.traps.places.has(place)))
 }
 
 // How many of a sample's repeats speak for all of the pieces that its starts are in.
@@ -131,9 +140,9 @@ fn sample_by_quarters<Node: Key + Copy + Owned>(
     every place, _ in result.visits { chart.reaches(walk.start_count, place) }
   }
 
-  var sample = Sample.new()
+  var sample = Sample.new(damps_hubs: not walk.traps.places.is_empty())
   for walker in walk.walkers_of(starts) {
-    trail = warmed_up(walk.trails[walker], 10)
+    trail = counted_visits(walk, walker, 10)
     for quarter in 0..4 {
       sample.add(chart, trail[trail.size * quarter / 4..trail.size * (quarter + 1) / 4])
     }
@@ -150,17 +159,24 @@ fn sample_from<Node: Key + Copy + Owned>(chart: Chart<Node>, walk: Walk, starts:
     every place, _ in result.visits { chart.reaches(walk.start_count, place) }
   }
 
-  var sample = Sample.new()
+  var sample = Sample.new(damps_hubs: not walk.traps.places.is_empty())
   if starts.size == 1 {
-    for walker in walk.walkers_of(starts) { sample.add(chart, warmed_up(walk.trails[walker], 2)) }
+    for walker in walk.walkers_of(starts) { sample.add(chart, counted_visits(walk, walker, 2)) }
   } else {
     for start in starts {
       walkers = walk.walkers_of([start])
-      sample.add(chart, walkers.flat_map(walker => copy warmed_up(walk.trails[walker], 10)))
+      sample.add(chart, walkers.flat_map(walker => counted_visits(walk, walker, 10)))
     }
   }
 
   sample
+}
+
+// A trap that walkers came upon stands for unseen nodes like it. One that they were started on
+// stands only for itself, so its visits are left out.
+fn counted_visits(walk: Walk, walker: Int, parts: Int) -> List<Int> {
+  warmed_up(walk.trails[walker], parts)
+    .filter(place => not (place < walk.start_count and walk.traps.places.has(place)))
 }
 
 // Drops the first of `parts` equal parts of a trail, which says more about where the walker started
@@ -216,7 +232,14 @@ fn Region.weighted_nodes<Node: Key + Copy + Owned>(self, chart: Chart<Node>) -> 
   claim every node in result { @counts(node.place) }
 
   if @sample is some(sample) and not sample.visits.is_empty() {
-    return sample.weighted_nodes(chart, @node_count())
+    // A trap is kept short of visits, but it's known to be there, so it counts as one at least.
+    unsampled = @traps.keys().filter(place => not sample.visits.has(place))
+    var nodes = sample.weighted_nodes(chart, @node_count() - F64(unsampled.size))
+    for edit node in nodes {
+      if @traps.has(node.place) { node.weight = max(node.weight, 1.0) }
+    }
+
+    return nodes + unsampled.map(place => Weighted { place, weight: 1.0 })
   }
 
   @places.map(place => Weighted { place, weight: 1.0 })
@@ -224,7 +247,7 @@ fn Region.weighted_nodes<Node: Key + Copy + Owned>(self, chart: Chart<Node>) -> 
 
 // Whether a place has any part in this region's size, repeats or shares.
 pub spec fn Region.counts(self, place: Int) -> Bool {
-  @places.has(place) or (@sample is some(sample) and sample.visits.has(place))
+  @places.has(place) or @traps.has(place) or (@sample is some(sample) and sample.visits.has(place))
 }
 
 pub spec fn Region.is_within_reach<Node: Key + Copy + Owned>(

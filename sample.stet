@@ -2,7 +2,14 @@
 import ./chart { Chart }
 import ./shares { Weighted }
 
+// Where hubs are damped, that goes for each node with more links than this.
+const most_undamped_links = 20.0
+
 pub type Sample {
+  // Whether well-linked nodes have less say in the node count. They normally have the most, which
+  // is only safe if they get their full part of the visits, and a trap doesn't.
+  damps_hubs: Bool,
+
   // How many times each place was visited.
   pub readonly visits: Map<Int, Int> = Map(),
 
@@ -10,19 +17,29 @@ pub type Sample {
   // since a walker often doubles back, however large the graph is.
   repeated: Set<Int> = Set(),
 
-  // How many pairs of visits, by different teams, were to the same place.
-  matches: Int = 0,
+  // How many pairs of visits, by different teams, were to the same place. Each counts by its say.
+  matches: F64 = 0.0,
 
-  // The sums, over all visits, of the node's link count and of its inverse.
+  // The sums, over all visits, of the node's link count times its say, and of that count's inverse.
   link_sum: F64 = 0.0,
   inverse_sum: F64 = 0.0,
 
   // The sum of a / b + b / a over all pairs of visits by different teams, where a and b are the
-  // two nodes' link counts.
+  // two nodes' link counts. Each fraction counts by the say of the node on top.
   ratio_sum: F64 = 0.0,
 }
 
-pub fn Sample.new() -> Sample { Sample {} }
+pub fn Sample.new(damps_hubs: Bool = false) -> Sample { Sample { damps_hubs } }
+
+// How much a visit to a node with this many links matters to the node count. It scales the matches
+// and the ratios alike, so it doesn't skew the count.
+fn Sample.say(self, links: F64) -> F64 {
+  if @damps_hubs and links > most_undamped_links {
+    (most_undamped_links / links).powi(2)
+  } else {
+    1.0
+  }
+}
 
 // Adds all of one team's visits.
 pub fn Sample.add<Node: Key + Copy + Owned>(edit self, chart: Chart<Node>, places: [Int]) {
@@ -33,10 +50,11 @@ pub fn Sample.add<Node: Key + Copy + Owned>(edit self, chart: Chart<Node>, place
   var link_sum = 0.0, inverse_sum = 0.0
   for place in places {
     links = F64(chart.link_count(place))
-    link_sum += links
+    say = @say(links)
+    link_sum += say * links
     inverse_sum += 1.0 / links
     if @visits.get(place) is some(by_others) {
-      @matches += by_others
+      @matches += say * F64(by_others)
       @repeated.add(place)
     }
   }
@@ -53,9 +71,13 @@ pub fn Sample.visit_count(self) -> Int { @visits.values().sum() }
 pub fn Sample.repeats(self) -> Int { @repeated.size }
 
 // How many nodes the walkers range over, after Katzir, Liberty and Somekh (2011). Among n nodes, a
-// pair's a / b averages n times its chance of being a match. Without any match it supposes one,
-// which gives only a scale that the true size probably exceeds.
-pub fn Sample.node_count(self) -> F64 { @ratio_sum / (2.0 * F64(max(@matches, 1))) }
+// pair's a / b averages n times its chance of being a match. Without any match it supposes one, at
+// an average node, which gives only a scale that the true size probably exceeds.
+pub fn Sample.node_count(self) -> F64 {
+  if @visits.is_empty() { return 0.0 }
+  mean_links = F64(@visit_count()) / @inverse_sum
+  @ratio_sum / (2.0 * max(@matches, @say(mean_links)))
+}
 
 // Divides `total` among the visited nodes. A node draws visits in proportion to its link count, so
 // each visit is weighted by the inverse of that.

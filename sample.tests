@@ -48,3 +48,14 @@ test "nodes that are visited in proportion to their link counts get equal weight
   expect nodes.map(node => node.place) == [0, 1, 2, 3]
   expect nodes.all(node => node.weight.is_near(3.0, 1e-12))
 }
+
+test "damping hubs doesn't skew the node count, if visits are in proportion to link counts" {
+  var chart = Chart<Int>.new(), visits = List<Int>()
+  for node, links in [3, 20, 45, 400] {
+    visits.grow_by(links, chart.add(node, List.filled_by(links, i => 100 + i), []))
+  }
+
+  var sample = Sample.new(damps_hubs: each(false, true))
+  for _ in 0..2 { sample.add(chart, visits) }
+  expect sample.node_count().is_near(4.0, 1e-9)
+}
