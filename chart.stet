@@ -102,7 +102,9 @@ pub fn Chart.pieces(self, start_count: Size) -> List<Piece> {
 
   claim every piece in result { @is_piece(piece, start_count) }
   claim every piece in result {
-    piece.starts.size > 0 and every place in piece.places { @reaches(start_count, place) }
+    piece.starts.size > 0
+      and @joins_all(piece.places)
+      and every place in piece.places { @reaches(start_count, place) }
   } by {
     // Any one of a piece's starts is joined to all of it.
     unfold @is_piece(piece, start_count)
@@ -272,6 +274,13 @@ pub spec fn Chart.links_places(self, a: Int, b: Int) -> Bool {
 
 pub spec fn Chart.joins_places(self, from: Int, to: Int) -> Bool {
   @has_place(from) and @has_place(to) and @joins(@listings.key_at(from), @listings.key_at(to))
+}
+
+// Whether two-way links join all of these places together.
+pub spec fn Chart.joins_all(self, places: [Int]) -> Bool {
+  any from in 0..@listings.size {
+    every place in places { @joins_places(from, place) }
+  }
 }
 
 // Whether two-way links join a place to one of the starts, which are the first `start_count`.

@@ -370,6 +370,13 @@ pub fn Survey.report(self) -> Report<Node> {
   claim if result.size is :exact(count) { count == @chart.reached_count(@starts.size) }
   claim result.groups == @chart.group_count(@starts.size)
 
+  // No size is estimated while any region is in parts that aren't known to be joined.
+  claim before regions.total_size(counted, min_repeats) {
+    if regions.total_size(counted, min_repeats) is :estimated(_) {
+      every region in counted { @chart.joins_all(region.places) }
+    }
+  }
+
   // Only reachable nodes go into the size and the shares.
   claim before regions.total_size(counted, _) {
     every region in counted { region.is_within_reach(@chart, @starts.size) }

@@ -47,6 +47,13 @@ pub fn of<Node: Key + Copy + Owned>(
     every region in result { region.is_within_reach(chart, walk.start_count) }
   }
 
+  // Only a region that's a single piece is counted in full, or has any repeats.
+  claim every region in result {
+    if region.sample is none or region.repeats > 0 {
+      any piece in pieces { region.places == piece.places }
+    }
+  }
+
   claim result.all(region => region.sample is none) == pieces.all(piece => piece.is_complete)
   claim result.sum(region => region.places.size) == pieces.sum(piece => piece.places.size)
 

@@ -84,7 +84,12 @@ const numbers_per_catalog = 1_000_000
 
 // Surveys catalogs that aren't linked to each other. Each part is a size and a number of starts.
 // The products of the first have the trait "first".
-pub fn survey_apart(parts: [(Int, Int)], budget: Int, seed: Int, options: Options = Options {}) -> Report<Int> {
+pub fn survey_apart(
+  parts: [(Int, Int)],
+  budget: Int,
+  seed: Int,
+  options: Options = Options {},
+) -> Report<Int> {
   var starts = List<Int>()
   for at, (size, start_count) in parts {
     starts.extend(draw(start_count, size, seed).map(product => at * numbers_per_catalog + product))
@@ -93,7 +98,8 @@ pub fn survey_apart(parts: [(Int, Int)], budget: Int, seed: Int, options: Option
   var survey = Survey<Int>.new(starts, budget, options), rng = random.new(seed)
   while survey.next(n => rng.below(n)) is some(node) {
     at = node / numbers_per_catalog
-    links = related(node % numbers_per_catalog, parts[at].0).map(product => at * numbers_per_catalog + product)
+    links = related(node % numbers_per_catalog, parts[at].0)
+      .map(product => at * numbers_per_catalog + product)
     survey.answer(node, links, if at == 0 { ["first"] } else { [] })
   }
 

@@ -29,3 +29,25 @@ test "a hundred starts in one catalog give a size only once they're all joined" 
   report = survey_apart([(100_003, 100)], 20_000, seed)
   expect report.groups == 1 and is_estimated_near(report, 100_003)
 }
+
+type StartCount = Int where 2 <= it <= 60
+type WalkerCount = Int where 2 <= it <= 200
+type RepeatCount = Int where 1 <= it <= 40
+
+// The budget is far too small to join the large catalog's starts, or to make any stand alone.
+test "whatever the starts and options, there's no size while a region's starts are apart" (
+  small_starts: StartCount,
+  min_walkers: WalkerCount,
+  min_repeats: RepeatCount,
+  seed: Int,
+) {
+  parts = [(1009, Int(small_starts)), (500_009, 50)]
+  report = survey_apart(parts, 600, seed, Options { min_walkers, min_repeats })
+  expect report.groups > 2 and report.size == :withheld and report.repeats == 0
+}
+
+test "a large catalog counts by its size while the last of its starts are still to be joined" {
+  report = survey_apart([(1009, 50), (500_009, 50)], 12_000, each(0..3))
+  expect report.groups > 2
+  expect report.shares is some(shares) and 0.001 < shares.of_trait("first") < 0.004
+}
