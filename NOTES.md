@@ -5,7 +5,6 @@
 - **Does a one-way link add to a node's link count?** Here it does, for the node that lists it. Leaving it out would take a lookup of every neighbor.
 - **How many repeat encounters are enough?** Here, 30 different nodes that were each visited by walkers from different starts, or by different walkers where there's just one start to go by. One start's walkers can't tell a tight cluster from the whole graph, so README.md warns of that. The caller can change the number.
 - **Is the size withheld when every reachable node has been looked up?** Here it isn't, however few the repeats were, once their neighbors have all been looked up too, which shows that there are no more. It's then a count and not an estimate, and is marked as exact.
-- **Should the size wait for every start to be joined, however many there are?** Here it doesn't once 30 of them have joined others. Waiting would take far more lookups with thousands of starts, but without it, many starts in a small separate part make the size far too small.
 
 ## Rules that must always hold
 1. I'm never asked for the same node twice.
@@ -18,6 +17,7 @@
 8. A size that's called exact is the number of reachable nodes, with none left unseen.
 9. The survey never stops without a reason, and the reason that I'm given is true.
 10. One node's one-way links never keep the other walkers from walking, however many it has.
+11. I get no estimated size while any region's starts aren't all known to be joined, whatever the starts and options.
 
 ## Other rules that a user would notice
 - A start, a neighbor or a trait that's given twice counts once, and a node's link to itself is ignored.
@@ -30,9 +30,9 @@
 - The first tenth of each walker's trail isn't counted, or the first half where all of a region's walkers share one start.
 - A region is a part of the graph that's measured by itself: one that's fully explored, one with 30 repeat encounters for each of its walkers, or all the rest together.
 - Repeats are counted within each region, so a region with one start counts them between that start's walkers. The size is withheld if any unfinished region has too few, and `repeats` is the lowest count.
-- Until a region's starts are all known to be joined, it counts no more repeats than it took to join those that are. So by default, with 30 starts or fewer, the size waits until every start is joined to the rest, or is in a region of its own.
+- Until a region's starts are all known to be joined, its repeats count as 0.
 - Where each start has several walkers, a region's repeats count as 0 until there's one for each of its walkers.
 - An estimated size is never less than the number of nodes that are known to be reachable.
-- While "all the rest" has too few repeats, it's weighed against the other regions by a rough size. Walkers that come back over their own ground add only as many nodes to it as that suggests.
+- While "all the rest" has too few repeats, it's weighed against the other regions by a rough size, unless `min_repeats` of its starts have joined others and it has had that many encounters. Walkers that come back over their own ground add only as many nodes to it as that suggests.
 - Once nothing is left to explore, the survey ends without spending the rest of its budget, and the shares are exact.
 - A start that's still to be looked up counts as a group of its own.

@@ -64,9 +64,10 @@ A node can be any type that can be a Map's key, such as Int or Text. A trait is 
 ## How it works, and how far to trust it
 The walkers use frontier sampling, which visits a node in proportion to its link count, so each visit is weighted by the inverse of that count. The size comes from how often different walkers visit the same node. The results describe only the nodes that two-way links join to your starts.
 
-- **Give several unrelated starts.** Walkers from one start stay near each other for a while. In a graph of tight clusters, or one like a line or a grid, they can take their own neighborhood for all that's reachable from there, and **the size can then be far too small,** and the shares only local. Be wary if you gave one start, if `groups` is more than 1 or if the survey ended with `:step_limit`.
+- **Give about 8 unrelated starts.** From 4 to 16 do nearly as well. Walkers from one start stay near each other for a while. In a graph of tight clusters, or one like a line or a grid, they can take their own neighborhood for all that's reachable from there, and **the size can then be far too small,** and the shares only local. Be wary if you gave one start, if `groups` is more than 1 or if the survey ended with `:step_limit`.
 - **A size takes about 10 √n lookups for n nodes,** or twice that from one start. One that has only just been released tends to be low, and can be off by a factor of two. Among tight clusters or on a grid, it can be ten times too large, even from several starts. The shares aren't withheld, and are rough if the budget is small. There are no error bars.
-- **Starts may be in parts of the graph that aren't linked.** A part counts by its size once it's fully explored or its walkers have met often. The other parts count by their shares of the walkers that are in them. The size waits for them, unless you gave more starts than `min_repeats`. It can then be far too small while `groups` is more than 1.
+- **Many starts need more lookups for a size,** since they all have to be joined first. In a catalog of 100,003 products, a size took about 3,000 lookups from 8 starts, 5,000 from 30, 10,000 from 100 and 16,000 from 300.
+- **Starts may be in parts of the graph that aren't linked.** A part counts by its size once it's fully explored or its walkers have met often. The other parts count by their shares of the walkers that are in them. They make one *region*, and each part that counts by its size is a region of its own. The size is withheld, and `repeats` is 0, until all of each region's starts are known to be joined. So one stray start holds it back.
 - **You may start at an index page,** or come upon one. Where a walker keeps finding one-way links, it gets few turns and the others keep off its node. An index with 100,000 dead links, beside seven other starts, takes about 60 of 1,000 lookups. It takes more where the others seldom find anything new, as on a line or in a huge crowd. No link is given up for good, and the size may wait for the index to be joined. If such nodes are common and each walker takes only a few steps, their share tends to be low.
 
 A survey of 500,000 lookups, with 16 links each, takes about 3 seconds and 450 MB, apart from the lookups themselves.
@@ -90,6 +91,7 @@ These are proved for nodes that are Ints or Texts. A node is *reachable* if two-
 - Only reachable nodes are counted, sampled or given a weight. No trait or link count is reported unless a reachable node has it. That the sampled nodes all count is only tested, as are the sums that make shares and an estimated size from them.
 - The size is exact just when the graph is explored. It's then the number of reachable nodes in the whole graph, so none is unseen (proved.stet).
 - A size is estimated only if the report's `repeats` is at least `min_repeats`, and is withheld only if it's less. Which encounters count as repeats, and the counting of them, are only tested.
+- No size is estimated unless your answers join up each region, whatever the starts and options. When a part becomes a region of its own is only tested.
 - `groups` is the number of different starts that your answers don't join to an earlier start.
 
 **Where the proofs stop.** They're about calls that don't panic or run out of memory. Indexes and arithmetic that aren't proved safe are checked at run time. For `random_below`, they use a function that hands out any list of numbers. proved.stet's whole graph is finite, and doesn't change during the survey.

@@ -31,7 +31,7 @@ pub data Options {
 
   // The size is withheld until there are this many repeat encounters. One is a node that was
   // visited by walkers from different starts, or by different walkers in a region with one start.
-  // Until the starts are all joined, only those that it took to join them count.
+  // None count until all of a region's starts are known to be joined.
   min_repeats: Positive = 30,
 }
 
@@ -371,6 +371,7 @@ pub fn Survey.report(self) -> Report<Node> {
   claim result.groups == @chart.group_count(@starts.size)
 
   // No size is estimated while any region is in parts that aren't known to be joined.
+  claim if result.size is :estimated(_) { regions.total_size returned :estimated(_) }
   claim before regions.total_size(counted, min_repeats) {
     if regions.total_size(counted, min_repeats) is :estimated(_) {
       every region in counted { @chart.joins_all(region.places) }

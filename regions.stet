@@ -15,7 +15,7 @@ pub data Region {
   // How many of the sample's repeats speak for the whole region.
   repeats: Int = 0,
 
-  // What it's weighed by, if those are too few to give a size.
+  // What it's weighed by, if too few of its walkers have met to go by the sample.
   rough_count: F64? = none,
 
   // Those of its places where a walker has been stuck.
@@ -95,6 +95,7 @@ fn pooled<Node: Key + Copy + Owned>(
   min_repeats: Int,
 ) -> Region {
   claim result.sample is not none and result.places.size == pieces.sum(piece => piece.places.size)
+  claim result.repeats == 0 or (pieces.size == 1 and result.places == pieces[0].places)
   claim if walk.is_within_reach(chart) and every piece in pieces {
     every place in piece.places { chart.reaches(walk.start_count, place) }
   } {
@@ -102,11 +103,24 @@ fn pooled<Node: Key + Copy + Owned>(
   }
 
   places = pieces.flat_map(piece => piece.places)
+
+  // Its places all come from the pieces, and its traps are among those.
+  prove every place in places {
+    any piece in pieces { piece.places.has(place) }
+  }
+
   starts = pieces.flat_map(piece => piece.starts)
   sample = sample_from(chart, walk, starts)
-  repeats = telling_repeats(sample, walk, starts, pieces.size)
   traps = traps_among(walk, places)
-  if repeats >= min_repeats { return Region { places, sample, repeats, traps } }
+  telling = telling_repeats(sample, walk, starts)
+
+  // Starts that meet again and again may share a small part of the graph, which says nothing of the
+  // rest. So until they're all joined, there are no repeats to give a size.
+  repeats = if pieces.size == 1 { telling } else { 0 }
+
+  // The shares can't wait for that. Once enough starts have met, the sample is their best guide.
+  has_met_widely = min(telling, starts.size - pieces.size) >= min_repeats
+  if repeats >= min_repeats or has_met_widely { return Region { places, sample, repeats, traps } }
 
   // Walkers that don't meet may be far apart in a large graph, or each shut in a small one. Those
   // that are shut in come back over their own ground, and count for only what that suggests. The
@@ -122,18 +136,15 @@ fn pooled<Node: Key + Copy + Owned>(
 }
 
 fn traps_among(walk: Walk, places: [Int]) -> Set<Int> {
+  claim every place in result { places.has(place) }
+
   Set.of(places.filter(place => walk.traps.places.has(place)))
 }
 
-// How many of a sample's repeats speak for all of the pieces that its starts are in.
-fn telling_repeats(sample: Sample, walk: Walk, starts: [Int], piece_count: Int) -> Int {
-  // A crowd that shares its starts has its first repeats before it has got away from them.
+// A crowd that shares its starts has its first repeats before it has got away from them.
+fn telling_repeats(sample: Sample, walk: Walk, starts: [Int]) -> Int {
   walkers = walk.walkers_of(starts).size
-  if walkers > starts.size and sample.repeats() < walkers { return 0 }
-
-  // Starts that meet again and again may share a small part of the graph, which says nothing of the
-  // rest. So until they're all joined, only the encounters that it took to join them count.
-  if piece_count > 1 { min(sample.repeats(), starts.size - piece_count) } else { sample.repeats() }
+  if walkers > starts.size and sample.repeats() < walkers { 0 } else { sample.repeats() }
 }
 
 // Makes each quarter of each trail a team, so that even a lone walker has someone to meet. It meets

@@ -92,11 +92,11 @@ test "a complete piece needs no sample, and the unfinished ones share their node
   expect regions[1].sample is some(sample) and sample.visits == Map.of_pairs([(3, 1), (5, 1)])
 }
 
-test "until a region's starts are all joined, only the repeats that it took to join them count" {
+test "until a region's starts are all joined, its repeats count as 0" {
   chart = plain_nodes()
   walk = walk_over(chart, 3, [[10, 11, 12], [10, 11, 12], [20, 21, 22]])
   apart = [open_piece([0, 1], [0, 1]), open_piece([2], [2])]
-  expect fewest_repeats(of(chart, walk, apart, 30)) == 1
+  expect fewest_repeats(of(chart, walk, apart, each(1, 30))) == 0
   expect fewest_repeats(of(chart, walk, [open_piece([0, 1, 2], [0, 1, 2])], 30)) == 3
 }
 

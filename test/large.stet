@@ -44,11 +44,14 @@ fn has_stride(node: Int, stride: Int) -> Bool {
 fn main() {
   var rng = random.new(2)
   strides = List.filled_by(16, _ => 1 + rng.below(huge - 1))
-  for start_count in [8, 20_000] {
+  for start_count in [8, 300, 20_000] {
     starts = List.filled_by(start_count, _ => rng.below(huge))
     report =
       run("{start_count} starts", starts, 500_000, :budget_spent, node => scattered(node, strides))
-    if not (report.size is :estimated(size) and (size / F64(huge)).is_near(1.0, 0.2)) {
+    if start_count == 20_000 {
+      // This budget can't join so many starts.
+      if report.size != :withheld or report.repeats != 0 { fail Wrong { what: "a size too soon" } }
+    } else if not (report.size is :estimated(size) and (size / F64(huge)).is_near(1.0, 0.2)) {
       fail Wrong { what: "the size" }
     }
 
