@@ -1,4 +1,4 @@
-import graphwalk { Options, Survey }
+import graphwalk { Options, Survey, WalkerCount }
 import ./graphs
 
 // Every start has one link, so the first step has one choice for each walker.
@@ -39,4 +39,16 @@ test "by default, trapped walkers get 100 steps for each lookup in the budget" {
   }
 
   expect survey.ending == :step_limit and draws == 700
+}
+
+test "min_walkers goes from 2 to 1,000,000" {
+  expect WalkerCount.of(each(2, 1_000_000)) is not none
+  expect WalkerCount.of(each(1, 1_000_001, Int.max_value())) is none
+}
+
+test "a million walkers can survey two nodes" {
+  set_time_limit(120s)
+  var survey = Survey<Int>.new([0], 5, Options { min_walkers: 1_000_000 })
+  _ = graphs.path(2).answer_all(edit survey, each(0..20))
+  expect survey.report().size == :exact(2)
 }
