@@ -52,3 +52,10 @@ test "a million walkers can survey two nodes" {
   _ = graphs.path(2).answer_all(edit survey, each(0..20))
   expect survey.report().size == :exact(2)
 }
+
+test "any options that their types allow can survey a graph" (options: Options, seed: Int) {
+  set_time_limit(120s)
+  var survey = Survey<Int>.new([0, 1, 2], 4, options)
+  _ = graphs.path(4).answer_all(edit survey, seed)
+  expect survey.ending is not none and survey.report().shares is not none
+}
