@@ -57,7 +57,7 @@ A node can be any type that can be a Map's key, such as Int or Text. A trait is 
 
 | Option | Default | What it sets |
 |-|-|-|
-| `min_walkers` | 8 | The least number of walkers. Every start gets the same number. Walkers that share a start need a repeat encounter each, so a crowd delays the size. |
+| `min_walkers` | 8 | The least number of walkers, from 2 to 1,000,000. Every start gets the same number, and there may be any number of starts. Walkers that share a start need a repeat encounter each, so a crowd delays the size. |
 | `min_repeats` | 30 | How many repeat encounters a size estimate needs. |
 | `steps_per_lookup` | 100 | The limit on steps, as a multiple of the budget. A step to a node that was already looked up costs no lookup, but does take 8 bytes. |
 

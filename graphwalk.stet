@@ -18,8 +18,9 @@ pub type LinkCountShare = shares.LinkCountShare
 
 pub type Positive = Int where it >= 1
 
-// Repeat encounters are between different walkers, so one walker would have none.
-pub type WalkerCount = Int where it >= 2
+// Repeat encounters are between different walkers, so one walker would have none. There's a top
+// because each walker takes memory from the outset.
+pub type WalkerCount = Int where 2 <= it <= 1_000_000
 
 pub data Options {
   // Each starting node gets the same number of walkers, which is the fewest that make this many.
