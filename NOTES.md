@@ -1,10 +1,7 @@
 # Notes
 
 ## Open questions about the spec
-- **What does a walker do at a one-way link?** The spec only says to report it. Here the walker stays where it is and the walk goes on, so "the reachable part" is what two-way links join to the starting nodes.
-- **Does a one-way link add to a node's link count?** Here it does, for the node that lists it. Leaving it out would take a lookup of every neighbor.
-- **How many repeat encounters are enough?** Here, 30 different nodes that were each visited by walkers from different starts, or by different walkers where there's just one start to go by. One start's walkers can't tell a tight cluster from the whole graph, so README.md warns of that. The caller can change the number.
-- **Is the size withheld when every reachable node has been looked up?** Here it isn't, however few the repeats were, once their neighbors have all been looked up too, which shows that there are no more. It's then a count and not an estimate, and is marked as exact.
+There are none.
 
 ## Rules that must always hold
 1. I'm never asked for the same node twice.
@@ -23,16 +20,20 @@
 - A start, a neighbor or a trait that's given twice counts once, and a node's link to itself is ignored.
 - The starts are looked up first, in the order given.
 - A request counts against the budget when it's made, whether or not it's answered.
+- A walker stays put at a one-way link, and the link counts for the node that lists it. So "the reachable part" is what two-way links join to the starts.
 - A node is stuck once the one-way links tried there in a row, times its link count, come to 2,500, and until a walker leaves it.
 - Each one-way link that's tried at a stuck node holds all stuck nodes for 40 more steps, or 4 if it took no lookup. No walker steps onto a held node, and one that stays on it rests. A resting walker gets turns as if it had one link, and spends a step on waking before it tries another.
 - A start that has been stuck counts as just one node in the shares, and visits to it aren't counted. Any other node that has been stuck counts as at least one. Like every visited node, it may also stand for unseen ones.
 - Once any node has been stuck, nodes with more than 20 links have less say in an estimated size.
 - The first tenth of each walker's trail isn't counted, or the first half where all of a region's walkers share one start.
+- A repeat encounter is a node that was visited by walkers from different starts. By default a size needs 30 of them. One start may give an estimated size.
 - A region is a part of the graph that's measured by itself: one that's fully explored, one with 30 repeat encounters for each of its walkers, or all the rest together.
 - Repeats are counted within each region, so a region with one start counts them between that start's walkers. The size is withheld if any unfinished region has too few, and `repeats` is the lowest count.
 - Until a region's starts are all known to be joined, its repeats count as 0.
+- A stray start holds back the size until it's joined to the rest, or its part is a region of its own.
 - Where each start has several walkers, a region's repeats count as 0 until there's one for each of its walkers.
 - An estimated size is never less than the number of nodes that are known to be reachable.
 - While "all the rest" has too few repeats, it's weighed against the other regions by a rough size, unless `min_repeats` of its starts have joined others and it has had that many encounters. Walkers that come back over their own ground add only as many nodes to it as that suggests.
+- An explored graph has an exact size, however few the repeats.
 - Once nothing is left to explore, the survey ends without spending the rest of its budget, and the shares are exact.
 - A start that's still to be looked up counts as a group of its own.

@@ -10,6 +10,8 @@ I surveyed graphs whose truth is known, with 20 seeds at each of several budgets
 4. **`with_links` could round to more than 1,** as it did in about half of all surveys.
 
 ### For the owner to decide
+The owner has since settled all of these but the error bars, and NOTES.md has the rules.
+
 - **Should one start ever give an estimated size?** It does now. On 100,000 nodes in clusters of 200, it gave about 400 after 300 lookups. On a grid of 250,000 it gave about 3,000 after 1,000, and an endless line gets a finite size. README.md warns of it. Withholding those would also withhold the right answers that one start gives in a well-mixed graph.
 - **Should the size wait for more than 30 starts all to be joined?** Fifty starts in 1,000 nodes and fifty in 500,000 still give about 6,000, until the small part stands alone. See NOTES.md.
 - **Should one stray start hold back the size?** It does now, until its part is explored, since a lone walker has no repeats. Fix 2 makes that so from the beginning: seven starts in 100,000 nodes and one in 2,000 used to get a fair size for a while. The alternative is a new kind of size, "at least about n".
