@@ -69,6 +69,18 @@ fn main() {
 
   if star.size != :exact(leaves + 1) { fail Wrong { what: "the star's size" } }
 
+  // Node 0 is an index on a ring of 100 nodes, and none of the nodes below 0 exists.
+  missing = 100_000
+  ring = run("index", [0, 50], Int.max_value(), :explored, node => {
+    if node < 0 { return [] }
+    List.filled_by(if node == 0 { missing } else { 0 }, i => -1 - i)
+      + [(node + 1) % 100, (node + 99) % 100]
+  })
+
+  if ring.size != :exact(100) or ring.one_way_links.size != missing {
+    fail Wrong { what: "the ring with an index" }
+  }
+
   // Walkers on an endless line mostly retrace their steps, so this runs to the step limit.
   line = run("line", [0, huge], 50_000, :step_limit, node => [node - 1, node + 1])
   if line.groups != 2 { fail Wrong { what: "the line's groups" } }
