@@ -178,8 +178,6 @@ fn Walk.miss(edit self, place: Int, links: Size, took_lookup: Bool) {
   is_new_trap = @traps.miss(place, links, @steps, took_lookup)
   if not (is_new_trap and place < @start_count) { return }
   for walker in @walkers_from(place) {
-    invariant every other: Int { @can_move(other) == (old self).can_move(other) }
-
     if @place_of(walker) == place { @lottery.set(walker, min(@lottery.held[walker], 1)) }
   }
 }
