@@ -96,3 +96,17 @@ test "the size is near the truth where most of every node's links run one way" {
   sizes = List.filled_by(5, seed => estimated(graph.report([4999, 4000, 3000, 2000], 2000, seed)))
   expect 4000.0 < sizes.sum() / 5.0 < 6000.0
 }
+
+test "walkers that are stuck side by side don't shut each other out of the rest" (
+  strands: List<Strand>,
+  starts: (SmallNode, SmallNode),
+  seed: Int,
+) {
+  var graph = graphs.side_by_side(graphs.tangle(strands), graphs.Graph.new(700))
+  for node in 0..7 {
+    graph.links[node].extend(List.filled_by(100, i => 7 + 100 * node + i))
+  }
+
+  expect graph.report([starts.0, starts.1], 10_000, seed).size
+    == :exact(graph.reachable([starts.0, starts.1]).size)
+}
