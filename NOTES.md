@@ -33,7 +33,7 @@ There are none.
 - A stray start holds back the size until it's joined to the rest, or its part is a region of its own.
 - Where each start has several walkers, a region's repeats count as 0 until there's one for each of its walkers.
 - An estimated size is never less than the number of nodes that are known to be reachable.
-- While "all the rest" has too few repeats, it's weighed against the other regions by a rough size, unless `min_repeats` of its starts have joined others and it has had that many encounters. Walkers that come back over their own ground add only as many nodes to it as that suggests.
+- While "all the rest" has too few repeats, it's weighed against the other regions by a rough size. Walkers that come back over their own ground add only as many nodes to it as that suggests. The shares stop using the rough size once `min_repeats` of its starts have joined others, and it has had that many encounters.
 - An explored graph has an exact size, however few the repeats.
 - Once nothing is left to explore, the survey ends without spending the rest of its budget, and the shares are exact.
 - A start that's still to be looked up counts as a group of its own.
