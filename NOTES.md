@@ -15,6 +15,9 @@ There are none.
 9. The survey never stops without a reason, and the reason that I'm given is true.
 10. One node's one-way links never keep the other walkers from walking, however many it has.
 11. I get no estimated size while any region's starts aren't all known to be joined, whatever the starts and options.
+12. A range always contains its estimate. It never claims certainty about a graph that isn't explored, unless it's for a span of link counts that's empty or takes in every count.
+13. Ranges cost no lookups and no random numbers, and asking for them never changes the survey.
+14. A caution is listed just when it's true, unless the report has no shares or the graph is explored. Then there are none.
 
 ## Other rules that a user would notice
 - A start, a neighbor or a trait that's given twice counts once, and a node's link to itself is ignored.
@@ -37,3 +40,9 @@ There are none.
 - An explored graph has an exact size, however few the repeats.
 - Once nothing is left to explore, the survey ends without spending the rest of its budget, and the shares are exact.
 - A start that's still to be looked up counts as a group of its own.
+- The nodes known are the looked-up nodes that the answers show to be reachable, with the starts that have been answered. The count never falls, and equals an exact size.
+- From four or more starts drawn at random, a range should hold the truth in about 95 surveys of 100. Where regions are weighed by their sizes, the shares' ranges include the doubt about those sizes.
+- A share's range stays within 0 to 1, the mean's never goes below 0, and the size's never goes below the nodes known.
+- Once the graph is explored, each range is just the exact value. A report without shares has no ranges, and a withheld size has none.
+- The size's range has no high end just when an unfinished region has fewer than four starts.
+- The cautions come once each, in this order: an unfinished region has fewer than four starts, an unfinished region's starts aren't all known to be joined, the survey ended at its limit on steps, and a node has been stuck.
