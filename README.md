@@ -51,6 +51,7 @@ A node can be any type that can be a Map's key, such as Int or Text. A trait is 
 |-|-|
 | `shares` | `traits` and `link_counts`, with `of_trait(name)`, `with_links(low, high)` and `mean_links()`. It's none until there's something to go on. |
 | `size` | `:exact(n)` if every reachable node and all of their neighbors were looked up, or else `:estimated(n)` or `:withheld`. |
+| `nodes_known` | How many looked-up nodes your answers show to be reachable. It never falls, and you have it even while the size is withheld. |
 | `repeats` | The repeat encounters that count toward the size. It can fall as the survey goes on, and a size that was given can be withheld again. |
 | `groups` | How many groups the starts are in. It's 1 once they're all known to be joined. |
 | `one_way_links` | Each link between two looked-up nodes that only one of them lists. |

@@ -54,6 +54,9 @@ pub data Report<Node: Key + Copy + Owned> {
 
   // Every link between two looked-up nodes that only its `from` end lists.
   one_way_links: List<Link<Node>>,
+
+  // How many looked-up nodes the answers show to be reachable, with the starts that are answered.
+  nodes_known: Int = 0,
 }
 
 pub type Problem =
@@ -370,6 +373,8 @@ pub fn Survey.report(self) -> Report<Node> {
   claim (result.size is :exact(_)) == @is_explored()
   claim if result.size is :exact(count) { count == @chart.reached_count(@starts.size) }
   claim result.groups == @chart.group_count(@starts.size)
+  claim result.nodes_known == @chart.reached_count(min(@chart.listings.size, @starts.size))
+  claim if result.size is :exact(count) { result.nodes_known == count }
 
   // No size is estimated while any region is in parts that aren't known to be joined.
   claim if result.size is :estimated(_) { regions.total_size returned :estimated(_) }
@@ -409,14 +414,16 @@ pub fn Survey.report(self) -> Report<Node> {
   if @chart.listings.size < @starts.size {
     // A start that's still to be looked up isn't known to be joined to any other.
     answered = @chart.listings.size
-    groups = @chart.pieces(answered).size + @starts.size - answered
+    found = @chart.pieces(answered)
+    groups = found.size + @starts.size - answered
 
     // Each further start adds one group.
     prove every count in answered..@starts.size + 1 {
       @chart.group_count(count) == @chart.group_count(answered) + count - answered
     }
 
-    return Report { shares: none, size: :withheld, repeats: 0, groups, one_way_links }
+    nodes_known = found.sum(piece => piece.places.size)
+    return Report { shares: none, size: :withheld, repeats: 0, groups, one_way_links, nodes_known }
   }
 
   pieces = @chart.pieces(@starts.size)
@@ -431,6 +438,7 @@ pub fn Survey.report(self) -> Report<Node> {
     repeats: regions.fewest_repeats(reachable) else 0,
     groups: pieces.size,
     one_way_links,
+    nodes_known: pieces.sum(piece => piece.places.size),
   }
 }
 

@@ -18,6 +18,7 @@ fn is_explored(graph: Graph, starts: [Int], answered: [Int]) -> Bool {
 fn check_report(report: Report<Int>, graph: Graph, starts: [Int], answered: [Int]) {
   known = revealed(graph, answered)
   expect report.groups == Set.of(starts.map(start => known.reachable([start]).keys().sorted())).size
+  expect report.nodes_known == known.reachable(starts.filter(start => answered.has(start))).size
 
   reachable = graph.reachable(starts)
   if is_explored(graph, starts, answered) {
@@ -44,10 +45,13 @@ fn check_survey(graph: Graph, starts: [Int], budget: Int, options: Options, seed
     rng.below(n)
   }) is some(node) {
     expect survey.ending is none and not is_explored(graph, starts, answered)
-    check_report(survey.report(), graph, starts, answered)
+    before = survey.report()
+    check_report(before, graph, starts, answered)
     survey.answer(node, graph.links[node], graph.traits(node))
     answered.push(node)
-    check_report(survey.report(), graph, starts, answered)
+    after = survey.report()
+    check_report(after, graph, starts, answered)
+    expect after.nodes_known >= before.nodes_known
   }
 
   report = survey.report()
