@@ -55,6 +55,16 @@ A node can be any type that can be a Map's key, such as Int or Text. A trait is 
 | `repeats` | The repeat encounters that count toward the size. It can fall as the survey goes on, and a size that was given can be withheld again. |
 | `groups` | How many groups the starts are in. It's 1 once they're all known to be joined. |
 | `one_way_links` | Each link between two looked-up nodes that only one of them lists. |
+| `cautions` | The reasons not to trust the report. There are none if it has no shares, or if the size is exact. |
+
+Each caution that's true is listed once, in this order. It prints as a sentence that says what you can do. A *region* is a part of the graph that's measured by itself, as described below.
+
+| Caution | When it's listed | What to do |
+|-|-|-|
+| `:few_starts` | An unfinished region has fewer than four starts. | Give more starts, drawn at random. |
+| `:not_joined` | An unfinished region's starts aren't all known to be joined. | Allow more lookups, or give fewer starts if you gave many. |
+| `:step_limit` | The survey ended at its limit on steps. | Raise `steps_per_lookup`, or give starts that lie farther apart. |
+| `:stuck` | A node has been stuck on one-way links, so the share of such nodes may be low. | Allow more lookups, or leave dead links out of your answers. |
 
 | Option | Default | What it sets |
 |-|-|-|

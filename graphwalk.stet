@@ -6,12 +6,14 @@
 
 pub module
 
+import ./cautions
 import ./chart { Chart }
 import ./regions
 import ./shares
 import ./walk { Walk, start_of }
 
 pub type Link<Node: Key + Copy + Owned> = chart.Link<Node>
+pub type Caution = cautions.Caution
 pub type GraphSize = regions.GraphSize
 pub type Shares = shares.Shares
 pub type LinkCountShare = shares.LinkCountShare
@@ -57,6 +59,9 @@ pub data Report<Node: Key + Copy + Owned> {
 
   // How many looked-up nodes the answers show to be reachable, with the starts that are answered.
   nodes_known: Int = 0,
+
+  // The reasons not to trust the results. There are none without shares, or once they're exact.
+  cautions: List<Caution> = [],
 }
 
 pub type Problem =
@@ -376,6 +381,17 @@ pub fn Survey.report(self) -> Report<Node> {
   claim result.nodes_known == @chart.reached_count(min(@chart.listings.size, @starts.size))
   claim if result.size is :exact(count) { result.nodes_known == count }
 
+  // The cautions are the true ones, once each and in order.
+  claim if result.shares is none or @is_explored() { result.cautions.is_empty() }
+  claim if result.shares is not none and not @is_explored() {
+    result.cautions.has(:step_limit) == (@ending == :step_limit)
+      and result.cautions.has(:stuck) == (@walk.traps.places.size > 0)
+  }
+
+  claim every at in 1..result.cautions.size {
+    Int(result.cautions[at - 1]) < Int(result.cautions[at])
+  }
+
   // No size is estimated while any region is in parts that aren't known to be joined.
   claim if result.size is :estimated(_) { regions.total_size returned :estimated(_) }
   claim before regions.total_size(counted, min_repeats) {
@@ -439,6 +455,11 @@ pub fn Survey.report(self) -> Report<Node> {
     groups: pieces.size,
     one_way_links,
     nodes_known: pieces.sum(piece => piece.places.size),
+    cautions: if has_shares and size is not :exact(_) {
+      cautions.of(reachable, @ending == :step_limit, was_stuck: not @walk.traps.places.is_empty())
+    } else {
+      []
+    },
   }
 }
 

@@ -9,6 +9,10 @@ pub data Region {
   // The nodes that are known to be in it.
   places: List<Int>,
 
+  // How many starts it has, and whether they're all known to be joined.
+  start_count: Int = 1,
+  is_joined: Bool = true,
+
   // A region that was looked up in full needs no sample.
   sample: Sample?,
 
@@ -28,6 +32,9 @@ pub type GraphSize = exact(Int) | estimated(F64) | withheld
 // If a piece's walkers have met this often, any other walker that could reach them would almost
 // surely have met them too.
 const repeats_per_walker_to_stand_alone = 30
+
+// With fewer starts than this, a region's walkers may all have kept to one corner of it.
+const enough_starts = 4
 
 // A piece is a region if it's complete, or if it's evidently cut off from the rest. The others make
 // one region together, since in a large graph, walkers that haven't met are likely just far apart.
@@ -69,15 +76,17 @@ pub fn of<Node: Key + Copy + Owned>(
       }
     }
 
+    start_count = piece.starts.size
     if piece.is_complete {
-      regions.push(Region { places: piece.places, sample: none })
+      regions.push(Region { places: piece.places, start_count, sample: none })
       continue
     }
 
     sample = sample_from(chart, walk, piece.starts)
     if sample.repeats() >= repeats_per_walker_to_stand_alone * walk.walkers_of(piece.starts).size {
       traps = traps_among(walk, piece.places)
-      regions.push(Region { places: piece.places, sample, repeats: sample.repeats(), traps })
+      repeats = sample.repeats()
+      regions.push(Region { places: piece.places, start_count, sample, repeats, traps })
     } else {
       others.push(piece)
     }
@@ -116,11 +125,14 @@ fn pooled<Node: Key + Copy + Owned>(
 
   // Starts that meet again and again may share a small part of the graph, which says nothing of the
   // rest. So until they're all joined, there are no repeats to give a size.
-  repeats = if pieces.size == 1 { telling } else { 0 }
+  is_joined = pieces.size == 1
+  repeats = if is_joined { telling } else { 0 }
 
   // The shares can't wait for that. Once enough starts have met, the sample is their best guide.
   has_met_widely = min(telling, starts.size - pieces.size) >= min_repeats
-  if repeats >= min_repeats or has_met_widely { return Region { places, sample, repeats, traps } }
+  if repeats >= min_repeats or has_met_widely {
+    return Region { places, start_count: starts.size, is_joined, sample, repeats, traps }
+  }
 
   // Walkers that don't meet may be far apart in a large graph, or each shut in a small one. Those
   // that are shut in come back over their own ground, and count for only what that suggests. The
@@ -132,7 +144,7 @@ fn pooled<Node: Key + Copy + Owned>(
     max(own.node_count(), per_visit * F64(own.visit_count()))
   })
 
-  Region { places, sample, repeats, rough_count, traps }
+  Region { places, start_count: starts.size, is_joined, sample, repeats, rough_count, traps }
 }
 
 fn traps_among(walk: Walk, places: [Int]) -> Set<Int> {
@@ -207,6 +219,9 @@ pub fn Region.node_count(self) -> F64 {
   sample = @sample else return known
   max(known, @rough_count else sample.node_count())
 }
+
+// A region that was looked up in full has had enough starts, however few.
+pub fn Region.has_few_starts(self) -> Bool { @sample is not none and @start_count < enough_starts }
 
 // The repeat encounters in the sampled region that has fewest, or none if no region is sampled.
 pub fn fewest_repeats(regions: [Region]) -> Int? {

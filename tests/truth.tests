@@ -1,5 +1,5 @@
 // Compares a survey with a plain search of the graph, after every call and at every budget.
-import graphwalk { Options, Report, Survey }
+import graphwalk { Caution, Options, Survey }
 import random
 import ./graphs { Graph, SmallNode, Strand }
 
@@ -15,7 +15,25 @@ fn is_explored(graph: Graph, starts: [Int], answered: [Int]) -> Bool {
     .all(node => answered.has(node) and graph.links[node].all(to => answered.has(to)))
 }
 
-fn check_report(report: Report<Int>, graph: Graph, starts: [Int], answered: [Int]) {
+// These graphs are too small for a part to stand alone, so the unfinished parts make one region.
+fn true_cautions(
+  survey: Survey<Int>,
+  known: Graph,
+  starts: [Int],
+  answered: [Int],
+) -> List<Caution> {
+  unfinished = Set.of(starts).keys().filter(start => not is_explored(known, [start], answered))
+  first = unfinished.first() else return []
+
+  var cautions = List<Caution>()
+  if unfinished.size < 4 { cautions.push(:few_starts) }
+  if not unfinished.all(start => known.reachable([first]).has(start)) { cautions.push(:not_joined) }
+  if survey.ending == :step_limit { cautions.push(:step_limit) }
+  cautions
+}
+
+fn check_report(survey: Survey<Int>, graph: Graph, starts: [Int], answered: [Int]) {
+  report = survey.report()
   known = revealed(graph, answered)
   expect report.groups == Set.of(starts.map(start => known.reachable([start]).keys().sorted())).size
   expect report.nodes_known == known.reachable(starts.filter(start => answered.has(start))).size
@@ -33,29 +51,31 @@ fn check_report(report: Report<Int>, graph: Graph, starts: [Int], answered: [Int
   if report.shares is some(shares) {
     expect shares.of_trait("any") == 1.0
     expect answered.all(node => reachable.has(node) or not shares.traits.has("node {node}"))
+    expect report.cautions == true_cautions(survey, known, starts, answered)
+  } else {
+    expect report.cautions == []
   }
 }
 
 fn check_survey(graph: Graph, starts: [Int], budget: Int, options: Options, seed: Int) {
   var survey = Survey<Int>.new(starts, budget, Options { ..options, min_repeats: 1 })
   var rng = random.new(seed), answered = List<Int>(), draws = 0
-  check_report(survey.report(), graph, starts, answered)
+  check_report(survey, graph, starts, answered)
   while survey.next(n => {
     draws += 1
     rng.below(n)
   }) is some(node) {
     expect survey.ending is none and not is_explored(graph, starts, answered)
-    before = survey.report()
-    check_report(before, graph, starts, answered)
+    known_before = survey.report().nodes_known
+    check_report(survey, graph, starts, answered)
     survey.answer(node, graph.links[node], graph.traits(node))
     answered.push(node)
-    after = survey.report()
-    check_report(after, graph, starts, answered)
-    expect after.nodes_known >= before.nodes_known
+    check_report(survey, graph, starts, answered)
+    expect survey.report().nodes_known >= known_before
   }
 
   report = survey.report()
-  check_report(report, graph, starts, answered)
+  check_report(survey, graph, starts, answered)
   expect draws <= budget * options.steps_per_lookup
   if is_explored(graph, starts, answered) {
     expect survey.ending == :explored
