@@ -8,6 +8,7 @@ pub module
 
 import ./cautions
 import ./chart { Chart }
+import ./ranges
 import ./regions
 import ./shares
 import ./walk { Walk, start_of }
@@ -15,6 +16,8 @@ import ./walk { Walk, start_of }
 pub type Link<Node: Key + Copy + Owned> = chart.Link<Node>
 pub type Caution = cautions.Caution
 pub type GraphSize = regions.GraphSize
+pub type Ranges = ranges.Ranges
+pub type SizeRange = ranges.SizeRange
 pub type Shares = shares.Shares
 pub type LinkCountShare = shares.LinkCountShare
 
@@ -59,6 +62,9 @@ pub data Report<Node: Key + Copy + Owned> {
 
   // How many looked-up nodes the answers show to be reachable, with the starts that are answered.
   nodes_known: Int = 0,
+
+  // A 95% range for each estimate. This is none just when `shares` is.
+  ranges: Ranges? = none,
 
   // The reasons not to trust the results. There are none without shares, or once they're exact.
   cautions: List<Caution> = [],
@@ -446,6 +452,8 @@ pub fn Survey.report(self) -> Report<Node> {
   reachable = regions.of(@chart, @walk, pieces, @options.min_repeats)
   size = regions.total_size(reachable, @options.min_repeats)
 
+  nodes_known = pieces.sum(piece => piece.places.size)
+
   // The starts alone aren't a sample of anything.
   has_shares = @walk.steps > 0 or size is :exact(_)
   Report {
@@ -454,7 +462,8 @@ pub fn Survey.report(self) -> Report<Node> {
     repeats: regions.fewest_repeats(reachable) else 0,
     groups: pieces.size,
     one_way_links,
-    nodes_known: pieces.sum(piece => piece.places.size),
+    nodes_known,
+    ranges: if has_shares { ranges.of(@chart, reachable, size, nodes_known) } else { none },
     cautions: if has_shares and size is not :exact(_) {
       cautions.of(reachable, @ending == :step_limit, was_stuck: not @walk.traps.places.is_empty())
     } else {

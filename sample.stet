@@ -1,4 +1,5 @@
 // Tallies the visits of several teams of walkers, and the repeat encounters between the teams.
+import ./batches { Batches, effective_count, normal_reach, reach }
 import ./chart { Chart }
 import ./shares { Weighted }
 
@@ -12,6 +13,9 @@ pub type Sample {
 
   // How many times each place was visited.
   pub readonly visits: Map<Int, Int> = Map(),
+
+  // The visits of each team that made any.
+  teams: List<List<Int>> = [],
 
   // The places that more than one team visited. A team's returns to its own trails don't count,
   // since a walker often doubles back, however large the graph is.
@@ -42,7 +46,7 @@ fn Sample.say(self, links: F64) -> F64 {
 }
 
 // Adds all of one team's visits.
-pub fn Sample.add<Node: Key + Copy + Owned>(edit self, chart: Chart<Node>, places: [Int]) {
+pub fn Sample.add<Node: Key + Copy + Owned>(edit self, chart: Chart<Node>, take places: List<Int>) {
   claim every place: Int {
     @visits.has(place) == ((old @visits).has(place) or places.has(place))
   }
@@ -60,6 +64,7 @@ pub fn Sample.add<Node: Key + Copy + Owned>(edit self, chart: Chart<Node>, place
   }
 
   for place in places { @visits.increment(place) }
+  if not places.is_empty() { @teams.push(places) }
   @ratio_sum += link_sum * @inverse_sum + inverse_sum * @link_sum
   @link_sum += link_sum
   @inverse_sum += inverse_sum
@@ -77,6 +82,52 @@ pub fn Sample.node_count(self) -> F64 {
   if @visits.is_empty() { return 0.0 }
   mean_links = F64(@visit_count()) / @inverse_sum
   @ratio_sum / (2.0 * max(@matches, @say(mean_links)))
+}
+
+// Its nodes are numbered in the order of `visits`.
+pub fn Sample.batches(self) -> Batches { Batches.new(@teams, @visits) }
+
+// The factor by which the node count may be off, either way. The count is the ratios over the
+// matches, so it's as unsure as the batches' parts in the one differ from their parts in the other.
+pub fn Sample.count_factor<Node: Key + Copy + Owned>(
+  self,
+  chart: Chart<Node>,
+  batched: Batches,
+) -> F64 {
+  var matches = List.filled(batched.count, 0.0)
+  var link_sums = copy matches, inverse_sums = copy matches
+  for node in 0..@visits.size {
+    links = F64(chart.link_count(@visits.key_at(node)))
+    say = @say(links)
+    for batch, visits in batched.visits_to(node) {
+      matches[batch] += say * F64(visits) * F64(@visits.value_at(node) - visits)
+      link_sums[batch] += say * F64(visits) * links
+      inverse_sums[batch] += F64(visits) / links
+    }
+  }
+
+  ratios = List.filled_by(batched.count, batch => {
+    link_sums[batch] * (@inverse_sum - inverse_sums[batch])
+      + inverse_sums[batch] * (@link_sum - link_sums[batch])
+  })
+
+  // Each match is in two batches, so this comes to about twice the variance of the count's log.
+  // It isn't halved, since matches come in clumps, and a survey that has missed the large ones
+  // looks steadier than it is. Halving it made the range hold in only about 92 surveys of 100.
+  var squares = 0.0
+  if matches.sum() > 0.0 {
+    for batch, ratio in ratios {
+      squares += (2.0 * (matches[batch] / matches.sum() - ratio / ratios.sum())).powi(2)
+    }
+  }
+
+  // Two batches have all their matches in common, so it takes three to show any difference.
+  count = max(effective_count(inverse_sums), 3.0)
+  variance = squares * (count - 1.0) / (count - 2.0)
+
+  // However well the batches agree, the number of repeats is partly luck.
+  luck = normal_reach / F64(max(@repeats(), 1)).sqrt()
+  max(reach(count) * variance.sqrt(), luck).exp()
 }
 
 // Divides `total` among the visited nodes. A node draws visits in proportion to its link count, so

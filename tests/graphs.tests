@@ -40,15 +40,15 @@ pub fn with_hubs(size: Size, seed: Int) -> Graph {
   graph
 }
 
-// Each node makes four links, and one link in twenty leaves its cluster of 20 nodes.
-pub fn clustered(clusters: Size, seed: Int) -> Graph {
-  size = 20 * clusters
+// Each node makes four links. Most stay in its cluster, and the `far` ones may go anywhere.
+pub fn clustered(clusters: Size, seed: Int, width: Size = 20, far: F64 = 0.05) -> Graph {
+  size = width * clusters
   var graph = Graph.new(size), rng = random.new(seed)
   for node in 0..size {
     for _ in 0..4 {
       graph.join(
         node,
-        if rng.chance(0.05) { rng.below(size) } else { node / 20 * 20 + rng.below(20) },
+        if rng.chance(far) { rng.below(size) } else { node / width * width + rng.below(width) },
       )
     }
   }

@@ -10,7 +10,8 @@ test "each start is known once it's answered" {
     expect survey.report().nodes_known == answered - 1
     survey.answer(node, related(node, 101))
     report = survey.report()
-    expect report.nodes_known == answered and report.shares is none and report.cautions == []
+    expect report.nodes_known == answered and report.shares is none
+    expect report.ranges is none and report.cautions == []
   }
 }
 

@@ -1,5 +1,5 @@
 // Compares a survey with a plain search of the graph, after every call and at every budget.
-import graphwalk { Caution, Options, Survey }
+import graphwalk { Caution, Options, Report, Survey }
 import random
 import ./graphs { Graph, SmallNode, Strand }
 
@@ -32,8 +32,26 @@ fn true_cautions(
   cautions
 }
 
+fn check_ranges(report: Report<Int>) {
+  expect (report.ranges is none) == (report.shares is none)
+  ranges = report.ranges else return
+  match report.size {
+    :withheld => expect ranges.size is none
+    :exact(count) =>
+      expect ranges.size is some(range) and range.low == F64(count) and range.high == F64(count)
+    :estimated(count) => {
+      range = ranges.size else panic("an estimated size has no range")
+      expect F64(report.nodes_known) <= range.low <= count
+      expect (range.high is none) == report.cautions.has(:few_starts)
+      if range.high is some(high) { expect count < high and high.is_finite() }
+    }
+  }
+}
+
 fn check_report(survey: Survey<Int>, graph: Graph, starts: [Int], answered: [Int]) {
   report = survey.report()
+  check_ranges(report)
+
   known = revealed(graph, answered)
   expect report.groups == Set.of(starts.map(start => known.reachable([start]).keys().sorted())).size
   expect report.nodes_known == known.reachable(starts.filter(start => answered.has(start))).size
