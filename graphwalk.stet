@@ -11,15 +11,21 @@ import ./chart { Chart }
 import ./ranges
 import ./regions
 import ./shares
+import ./tally
 import ./walk { Walk, start_of }
 
 pub type Link<Node: Key + Copy + Owned> = chart.Link<Node>
 pub type Caution = cautions.Caution
 pub type GraphSize = regions.GraphSize
+pub type Range = ranges.Range
 pub type Ranges = ranges.Ranges
 pub type SizeRange = ranges.SizeRange
 pub type Shares = shares.Shares
 pub type LinkCountShare = shares.LinkCountShare
+
+// A caller has no need of these, but they're part of a Ranges.
+pub type Doubt = ranges.Doubt
+pub type Tally = tally.Tally
 
 pub type Positive = Int where it >= 1
 
@@ -456,14 +462,15 @@ pub fn Survey.report(self) -> Report<Node> {
 
   // The starts alone aren't a sample of anything.
   has_shares = @walk.steps > 0 or size is :exact(_)
+  estimates: Shares? = if has_shares { regions.shares_of(@chart, reachable) } else { none }
   Report {
-    shares: if has_shares { regions.shares_of(@chart, reachable) } else { none },
+    shares: estimates,
     size,
     repeats: regions.fewest_repeats(reachable) else 0,
     groups: pieces.size,
     one_way_links,
     nodes_known,
-    ranges: if has_shares { ranges.of(@chart, reachable, size, nodes_known) } else { none },
+    ranges: estimates.map(found => ranges.of(@chart, reachable, found, size, nodes_known)),
     cautions: if has_shares and size is not :exact(_) {
       cautions.of(reachable, @ending == :step_limit, was_stuck: not @walk.traps.places.is_empty())
     } else {

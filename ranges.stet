@@ -1,6 +1,11 @@
 // Gives a 95% range for each estimate.
+import ./batches { share_range }
 import ./chart { Chart }
-import ./regions { GraphSize, Region }
+import ./regions { GraphSize, Region, enough_starts }
+import ./shares { Shares }
+import ./tally { Reading, Tally }
+
+pub data Range { low: F64, high: F64 }
 
 // It has no high end if an unfinished region has too few starts to rule out a much larger graph.
 pub data SizeRange { low: F64, high: F64? }
@@ -9,54 +14,117 @@ pub data SizeRange { low: F64, high: F64? }
 pub data Ranges {
   // This is none if the size is withheld.
   size: SizeRange?,
+
+  // The rest is what the methods work from. It's all plain data, so that a report can be saved.
+  estimates: Shares,
+  weight: F64,
+  doubts: List<Doubt>,
 }
 
 // What's in doubt about an unfinished region.
-data Doubt {
+pub data Doubt {
   // Its node count, and the ends of that count's range.
   nodes: F64,
   fewest: F64,
   most: F64?,
+  tally: Tally,
 }
 
 pub fn of<Node: Key + Copy + Owned>(
   chart: Chart<Node>,
   regions: [Region],
+  estimates: Shares,
   size: GraphSize,
   nodes_known: Int,
 ) -> Ranges {
-  doubts = regions.filter_map(region => doubt_about(chart, region))
-  Ranges { size: size_range(size, nodes_known, doubts) }
-}
+  all_nodes = regions.sum(region => region.node_count())
+  all_starts = regions.sum(region => region.start_count)
+  var weight = 0.0, doubts = List<Doubt>()
+  for region in regions {
+    weighted = region.weighted_nodes(chart)
+    weight += weighted.sum(node => node.weight)
 
-// There's no doubt about a region that was looked up in full.
-fn doubt_about<Node: Key + Copy + Owned>(chart: Chart<Node>, region: Region) -> Doubt? {
-  sample = try region.sample
-  nodes = region.node_count()
-  factor = sample.count_factor(chart, sample.batches())
-  Doubt {
-    nodes,
-    fewest: max(nodes / factor, F64(region.places.size)),
-    most: if region.has_few_starts() { none } else { nodes * factor },
+    // There's no doubt about a region that was looked up in full.
+    sample = region.sample else continue
+    batched = sample.batches()
+    nodes = region.node_count()
+    factor = sample.count_factor(chart, batched)
+    doubts.push(Doubt {
+      nodes,
+      fewest: max(nodes / factor, F64(region.places.size)),
+      most: if region.may_be_far_larger() {
+        most_by_starts(region, all_nodes, all_starts).map(most => max(most, nodes * factor))
+      } else {
+        nodes * factor
+      },
+      tally: tally.of(chart, weighted[..sample.visits.size], batched),
+    })
   }
+
+  has_top = not regions.any(region => region.has_few_starts())
+  Ranges { size: size_range(size, nodes_known, doubts, has_top), estimates, weight, doubts }
 }
 
-// Regions are measured independently, so their errors add up as squares.
-fn size_range(size: GraphSize, nodes_known: Int, doubts: [Doubt]) -> SizeRange? {
+// Starts that are drawn at random fall in a region by its size, so one that has few of them can't
+// be far larger than the rest. Without this, one stray start would leave every share in doubt. It's
+// kept to regions that seem the lesser part, since the starts may not have been drawn at random.
+fn most_by_starts(region: Region, all_nodes: F64, all_starts: Int) -> F64? {
+  others = all_nodes - region.node_count()
+  if all_starts < enough_starts or region.node_count() >= others { return none }
+
+  (_, share) = share_range(F64(region.start_count) / F64(all_starts), F64(all_starts))
+  others * share / (1.0 - share)
+}
+
+// A trait that was never met has a range too, from 0.
+pub fn Ranges.of_trait(self, name: Str) -> Range {
+  @around(@estimates.of_trait(name), 1.0, tally => tally.of_trait(name))
+}
+
+// The range of a result for the whole graph, given how to read it from each unfinished region.
+fn Ranges.around(self, estimate: F64, top: F64, reading_of: fn(Tally) -> Reading) -> Range {
+  // Regions are measured independently, so their errors add up as squares.
+  var below = 0.0, above = 0.0
+  for doubt in @doubts {
+    reading = reading_of(doubt.tally)
+    below += doubt.shift(@weight, estimate - reading.value, estimate - reading.low).powi(2)
+    above += doubt.shift(@weight, reading.value - estimate, reading.high - estimate).powi(2)
+  }
+
+  Range { low: max(estimate - below.sqrt(), 0.0), high: min(estimate + above.sqrt(), top) }
+}
+
+// How far a region could move an estimate in one direction. Its own result is `lead` past the
+// estimate, and may truly be `most_lead` past it. Its weight is as unsure as its node count.
+fn Doubt.shift(self, total_weight: F64, lead: F64, most_lead: F64) -> F64 {
+  // A region that may be of any size could outweigh all the others.
+  var shift = if @most is none { max(most_lead, 0.0) } else { 0.0 }
+
+  weight = @tally.weights.sum()
+  others = max(total_weight - weight, 0.0)  // Rounding can take it just below 0.
+  for nodes in [@fewest, @most else @nodes] {
+    true_weight = weight + (nodes - @nodes)
+    shift = max(shift, (true_weight * most_lead - weight * lead) / (others + true_weight))
+  }
+
+  shift
+}
+
+fn size_range(size: GraphSize, nodes_known: Int, doubts: [Doubt], has_top: Bool) -> SizeRange? {
   match size {
     :withheld => none
     :exact(count) => SizeRange { low: F64(count), high: F64(count) }
     :estimated(count) => {
       below = doubts.sum(doubt => (doubt.nodes - doubt.fewest).powi(2)).sqrt()
       low = max(count - below, F64(nodes_known))
+      if not has_top { return SizeRange { low, high: none } }
 
-      var squares = 0.0
-      for doubt in doubts {
-        most = doubt.most else return SizeRange { low, high: none }
-        squares += (most - doubt.nodes).powi(2)
-      }
+      above = doubts.sum(doubt => {
+        most = doubt.most else panic("a region with enough starts and repeats has a top")
+        (most - doubt.nodes).powi(2)
+      })
 
-      SizeRange { low, high: count + squares.sqrt() }
+      SizeRange { low, high: count + above.sqrt() }
     }
   }
 }

@@ -34,7 +34,7 @@ pub type GraphSize = exact(Int) | estimated(F64) | withheld
 const repeats_per_walker_to_stand_alone = 30
 
 // With fewer starts than this, a region's walkers may all have kept to one corner of it.
-const enough_starts = 4
+pub const enough_starts = 4
 
 // A piece is a region if it's complete, or if it's evidently cut off from the rest. The others make
 // one region together, since in a large graph, walkers that haven't met are likely just far apart.
@@ -223,6 +223,11 @@ pub fn Region.node_count(self) -> F64 {
 // A region that was looked up in full has had enough starts, however few.
 pub fn Region.has_few_starts(self) -> Bool { @sample is not none and @start_count < enough_starts }
 
+// Whether its sample gives no hint of how large it could be.
+pub fn Region.may_be_far_larger(self) -> Bool {
+  @has_few_starts() or not @is_joined or @rough_count is not none
+}
+
 // The repeat encounters in the sampled region that has fewest, or none if no region is sampled.
 pub fn fewest_repeats(regions: [Region]) -> Int? {
   regions.filter_map(region => region.sample.map(_ => region.repeats)).min()
@@ -260,8 +265,8 @@ pub fn shares_of<Node: Key + Copy + Owned>(chart: Chart<Node>, regions: [Region]
 
 // The weights add up to the region's node count, so that a region counts by its size and not by
 // how many walkers happened to start in it. Where no walker has moved, the known nodes stand for
-// just themselves.
-fn Region.weighted_nodes<Node: Key + Copy + Owned>(self, chart: Chart<Node>) -> List<Weighted> {
+// just themselves. The visited nodes come first, in the sample's order.
+pub fn Region.weighted_nodes<Node: Key + Copy + Owned>(self, chart: Chart<Node>) -> List<Weighted> {
   claim every node in result { @counts(node.place) }
 
   if @sample is some(sample) and not sample.visits.is_empty() {

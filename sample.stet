@@ -121,12 +121,13 @@ pub fn Sample.count_factor<Node: Key + Copy + Owned>(
     }
   }
 
-  // Two batches have all their matches in common, so it takes three to show any difference.
   count = max(effective_count(inverse_sums), 3.0)
   variance = squares * (count - 1.0) / (count - 2.0)
 
-  // However well the batches agree, the number of repeats is partly luck.
-  luck = normal_reach / F64(max(@repeats(), 1)).sqrt()
+  // However well the batches agree, the number of repeats is partly luck. Two batches have all
+  // their matches in common, so they can't disagree, and get a wide margin for that.
+  luck =
+    (if batched.count < 3 { reach(2.0) } else { normal_reach }) / F64(max(@repeats(), 1)).sqrt()
   max(reach(count) * variance.sqrt(), luck).exp()
 }
 

@@ -1,8 +1,9 @@
 // Surveys each graph with 100 seeds, and sees how often a range holds the truth and how wide it is.
-import graphwalk { Ranges, Report, SizeRange, Survey }
+import graphwalk { Range, Ranges, Report, SizeRange, Survey }
 import random
 import ./catalogs { draw, index, related, survey_apart, with_missing }
 import ./graphs
+import ./range_rules { check_ranges }
 
 const seeds = 100
 
@@ -26,13 +27,27 @@ fn trials(
       survey.answer(node, links(node), traits_of(node))
     }
 
-    survey.report()
+    report = survey.report()
+    check_ranges(report)
+    report
   })
 }
 
 fn ranges_in(report: Report<Int>) -> Ranges { report.ranges else panic("there are no ranges") }
 
 fn median(numbers: [F64]) -> F64 { numbers.sorted_by(number => number)[numbers.size / 2] }
+
+fn of_trait(reports: [Report<Int>], name: Str) -> List<Range> {
+  reports.map(report => ranges_in(report).of_trait(name))
+}
+
+fn holds(ranges: [Range], truth: F64) -> Bool {
+  ranges.count(range => range.low <= truth <= range.high) >= 85
+}
+
+fn width(ranges: [Range]) -> F64 { median(ranges.map(range => range.high - range.low)) }
+
+const catalog_on_sale = 25_001.0 / 100_003.0
 
 // A size that's withheld, or whose range has no high end, doesn't count as holding.
 fn size_holds(reports: [Report<Int>], truth: Int) -> Bool {
@@ -57,6 +72,16 @@ test "a catalog, after 1,000 lookups" {
     expect report.size == :withheld and ranges_in(report).size is none
     expect report.nodes_known == 1000
   }
+
+  on_sale = of_trait(reports, "on sale")
+  expect holds(on_sale, catalog_on_sale) and width(on_sale) <= 0.12
+
+  never_met = of_trait(reports, "unheard of")
+  expect never_met.all(range => range.low == 0.0 and range.high > 0.0) and width(never_met) <= 0.02
+
+  always_met = of_trait(reports, "product")
+  expect always_met.all(range => range.low < 1.0 and range.high == 1.0)
+    and width(always_met) <= 0.02
 }
 
 test "a catalog, after 10,000 lookups" {
@@ -64,6 +89,9 @@ test "a catalog, after 10,000 lookups" {
   reports = trials(100_003, 8, 10_000, product => related(product, 100_003))
   expect size_holds(reports, 100_003) and size_ratio(reports) <= 4.0
   expect reports.all(report => report.cautions == [])
+
+  on_sale = of_trait(reports, "on sale")
+  expect holds(on_sale, catalog_on_sale) and width(on_sale) <= 0.04
 }
 
 test "tight clusters, after 10,000 lookups" {
@@ -71,6 +99,17 @@ test "tight clusters, after 10,000 lookups" {
   graph = graphs.clustered(500, 1, width: 200, far: 0.01)
   reports = trials(100_000, 8, 10_000, product => graph.links[product])
   expect size_holds(reports, 100_000)
+
+  on_sale = of_trait(reports, "on sale")
+  garden = of_trait(reports, "garden")
+  expect holds(on_sale, 0.25) and holds(garden, 0.25)
+  expect 3.0 * width(on_sale) <= width(garden) <= 0.35
+}
+
+test "tight clusters, after 1,000 lookups" {
+  set_time_limit(120s)
+  graph = graphs.clustered(500, 1, width: 200, far: 0.01)
+  expect holds(of_trait(trials(100_000, 8, 1000, product => graph.links[product]), "garden"), 0.25)
 }
 
 test "a graph with hubs" {
@@ -86,9 +125,44 @@ test "two catalogs that aren't linked" {
   reports = List.filled_by(seeds, seed => survey_apart(parts, 8000, seed))
   expect size_holds(reports, 40_018)
   expect reports.all(report => report.cautions == [] and report.groups == 2)
+
+  first = of_trait(reports, "first")
+  expect holds(first, 10_007.0 / 40_018.0) and width(first) <= 0.6
   for seed in 0..seeds {
     expect survey_apart(parts, 100, seed).cautions == [:not_joined]
   }
+}
+
+test "a small catalog beside a large one whose size is still withheld" {
+  set_time_limit(120s)
+  reports = List.filled_by(seeds, seed => survey_apart([(1009, 4), (500_009, 4)], 3000, seed))
+  expect reports.all(report => report.size == :withheld)
+
+  first = of_trait(reports, "first")
+  expect holds(first, 1009.0 / 501_018.0) and width(first) <= 0.3
+}
+
+test "one stray start among many doesn't leave every share in doubt" {
+  set_time_limit(120s)
+  reports = List.filled_by(seeds, seed => survey_apart([(503, 1), (10_007, 20)], 5000, seed))
+  expect reports.all(report => report.cautions.has(:few_starts))
+
+  first = of_trait(reports, "first")
+  expect holds(first, 503.0 / 10_510.0) and width(first) <= 0.3
+}
+
+test "many starts on a ring give ranges that hold, even if they're given in order" {
+  set_time_limit(120s)
+  reports = List.filled_by(seeds, seed => {
+    var survey = Survey<Int>.new(draw(320, 100_000, seed).sorted(), 2000), rng = random.new(seed)
+    while survey.next(n => rng.below(n)) is some(node) {
+      survey.answer(node, [node + 1, node + 99_999].map(n => n % 100_000), traits_of(node))
+    }
+
+    survey.report()
+  })
+
+  expect holds(of_trait(reports, "garden"), 0.25)
 }
 
 test "an endless line, from one start" {
@@ -104,6 +178,7 @@ test "an endless line, from one start" {
   expect ranges_in(report).size is some(range)
     and range.low >= F64(report.nodes_known)
     and range.high is none
+  expect width(of_trait([report], "on sale")) > 0.0
 }
 
 test "a catalog with an index" {
@@ -115,10 +190,15 @@ test "a catalog with an index" {
     expect outcome.report.cautions == [:not_joined, :stuck]
     expect outcome.report.nodes_known == 1000 - outcome.missing
   }
+
+  on_sale = of_trait(outcomes.map(outcome => outcome.report), "on sale")
+  expect holds(on_sale, 25_001.0 / 100_004.0) and width(on_sale) <= 0.12
 }
 
 test "a graph that's explored" {
   report = with_missing(101, 500).survey([index], 5000, each(0..seeds)).report
   expect report.cautions == [] and report.nodes_known == 102
   expect ranges_in(report).size == SizeRange { low: 102.0, high: 102.0 }
+  expect ranges_in(report).of_trait("on sale") == Range { low: 26.0 / 102.0, high: 26.0 / 102.0 }
+  expect ranges_in(report).of_trait("unheard of") == Range { low: 0.0, high: 0.0 }
 }

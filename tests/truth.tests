@@ -1,7 +1,8 @@
 // Compares a survey with a plain search of the graph, after every call and at every budget.
-import graphwalk { Caution, Options, Report, Survey }
+import graphwalk { Caution, Options, Survey }
 import random
 import ./graphs { Graph, SmallNode, Strand }
+import ./range_rules { check_ranges }
 
 // The graph as far as these nodes' answers show it.
 fn revealed(graph: Graph, answered: [Int]) -> Graph {
@@ -30,22 +31,6 @@ fn true_cautions(
   if not unfinished.all(start => known.reachable([first]).has(start)) { cautions.push(:not_joined) }
   if survey.ending == :step_limit { cautions.push(:step_limit) }
   cautions
-}
-
-fn check_ranges(report: Report<Int>) {
-  expect (report.ranges is none) == (report.shares is none)
-  ranges = report.ranges else return
-  match report.size {
-    :withheld => expect ranges.size is none
-    :exact(count) =>
-      expect ranges.size is some(range) and range.low == F64(count) and range.high == F64(count)
-    :estimated(count) => {
-      range = ranges.size else panic("an estimated size has no range")
-      expect F64(report.nodes_known) <= range.low <= count
-      expect (range.high is none) == report.cautions.has(:few_starts)
-      if range.high is some(high) { expect count < high and high.is_finite() }
-    }
-  }
 }
 
 fn check_report(survey: Survey<Int>, graph: Graph, starts: [Int], answered: [Int]) {

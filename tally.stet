@@ -1,0 +1,80 @@
+// Adds up a region's weighted visits batch by batch, and from that says how far its shares may be
+// off.
+import ./batches { Batches, effective_count, normal_reach, reach, share_range }
+import ./chart { Chart }
+import ./shares { Weighted }
+
+// A result for one region, and the ends of its 95% range.
+internal data Reading { value: F64, low: F64, high: F64 }
+
+// Each list has a weight for each batch.
+pub data Tally {
+  weights: List<F64>,
+  traits: Map<Text, List<F64>> = Map(),
+
+  // How many equally weighted nodes would tell as much as these.
+  effective_nodes: F64,
+}
+
+// `nodes` are the visited ones, in the order that the batches have them.
+pub fn of<Node: Key + Copy + Owned>(
+  chart: Chart<Node>,
+  nodes: [Weighted],
+  batched: Batches,
+) -> Tally {
+  zeros = List.filled(batched.count, 0.0)
+  effective_nodes = effective_count(nodes.map(node => node.weight))
+  var tally = Tally { weights: zeros, effective_nodes }
+  for at, node in nodes {
+    visits = batched.visits_to(at)
+    per_visit = node.weight / F64(visits.sum())
+    add(edit tally.weights, visits, per_visit)
+    for name in chart.listings.value_at(node.place).traits {
+      add(edit tally.traits.get_or_insert_by(name, () => zeros), visits, per_visit)
+    }
+  }
+
+  tally
+}
+
+fn add(edit weights: List<F64>, visits: [Int], per_visit: F64) {
+  for batch, count in visits { weights[batch] += per_visit * F64(count) }
+}
+
+internal fn Tally.of_trait(self, name: Str) -> Reading {
+  @share(@traits.get(name) else List.filled(@weights.size, 0.0))
+}
+
+// The range is that for as many independent nodes as would give the batches' margin (Korn and
+// Graubard, 1998). They're never more than were sampled, so it has some width even if all are
+// alike.
+fn Tally.share(self, parts: [F64]) -> Reading {
+  if @weights.is_empty() { return Reading { value: 0.0, low: 0.0, high: 1.0 } }
+
+  value = min(parts.sum() / @weights.sum(), 1.0)  // Rounding can take a sum just past 1.
+  margin = @margin(parts) else return Reading { value, low: 0.0, high: 1.0 }
+
+  var count = @effective_nodes
+  if 0.0 < value < 1.0 {
+    count = min(count, value * (1.0 - value) * (normal_reach / margin).powi(2))
+  }
+
+  (low, high) = share_range(value, count)
+  Reading { value, low, high }
+}
+
+// How far `parts` over `weights` may be off, by how much the batches disagree on it. It's none if
+// there's only one batch to go by.
+fn Tally.margin(self, parts: [F64]) -> F64? {
+  count = effective_count(@weights)
+  if count <= 1.0 { return none }
+
+  total = @weights.sum()
+  value = parts.sum() / total
+  var squares = 0.0
+  for batch, part in parts {
+    squares += ((part - value * @weights[batch]) / total).powi(2)
+  }
+
+  reach(count) * (squares * count / (count - 1.0)).sqrt()
+}
