@@ -81,6 +81,24 @@ pub fn Ranges.of_trait(self, name: Str) -> Range {
   @around(@estimates.of_trait(name), 1.0, tally => tally.of_trait(name))
 }
 
+// The range for the share of nodes whose link count is from `low` to `high`, including both.
+pub fn Ranges.with_links(self, low: Int, high: Int = Int.max_value()) -> Range {
+  if low > high { return Range { low: 0.0, high: 0.0 } }
+  estimate = @estimates.with_links(low, high)
+
+  // Every node is in such a span, though rounding may have left the estimate just short of 1.
+  if low <= 0 and high == Int.max_value() and not @doubts.is_empty() {
+    return Range { low: estimate, high: 1.0 }
+  }
+
+  @around(estimate, 1.0, tally => tally.with_links(low, high))
+}
+
+pub fn Ranges.mean_links(self) -> Range {
+  estimate = @estimates.mean_links()
+  @around(estimate, F64.infinity(), tally => tally.mean_links(guess: estimate))
+}
+
 // The range of a result for the whole graph, given how to read it from each unfinished region.
 fn Ranges.around(self, estimate: F64, top: F64, reading_of: fn(Tally) -> Reading) -> Range {
   // Regions are measured independently, so their errors add up as squares.

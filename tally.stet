@@ -11,6 +11,7 @@ internal data Reading { value: F64, low: F64, high: F64 }
 pub data Tally {
   weights: List<F64>,
   traits: Map<Text, List<F64>> = Map(),
+  link_counts: Map<Int, List<F64>> = Map(),
 
   // How many equally weighted nodes would tell as much as these.
   effective_nodes: F64,
@@ -29,6 +30,8 @@ pub fn of<Node: Key + Copy + Owned>(
     visits = batched.visits_to(at)
     per_visit = node.weight / F64(visits.sum())
     add(edit tally.weights, visits, per_visit)
+    links = chart.link_count(node.place)
+    add(edit tally.link_counts.get_or_insert_by(links, () => zeros), visits, per_visit)
     for name in chart.listings.value_at(node.place).traits {
       add(edit tally.traits.get_or_insert_by(name, () => zeros), visits, per_visit)
     }
@@ -43,6 +46,31 @@ fn add(edit weights: List<F64>, visits: [Int], per_visit: F64) {
 
 internal fn Tally.of_trait(self, name: Str) -> Reading {
   @share(@traits.get(name) else List.filled(@weights.size, 0.0))
+}
+
+internal fn Tally.with_links(self, low: Int, high: Int) -> Reading {
+  @share(@total_by_links(links => if low <= links <= high { 1.0 } else { 0.0 }))
+}
+
+// `guess` stands in for the mean if no walker has moved.
+internal fn Tally.mean_links(self, guess: F64) -> Reading {
+  parts = @total_by_links(links => F64(links))
+  value = if @weights.is_empty() { guess } else { parts.sum() / @weights.sum() }
+  margin = @margin(parts) else return Reading { value, low: 0.0, high: 2.0 * value }
+
+  // Even if the batches agree, some nodes may be of a kind that was never met. They're supposed to
+  // have from no links to twice the mean.
+  (_, unmet) = share_range(0.0, @effective_nodes)
+  widest = max(margin, unmet * value)
+  Reading { value, low: max(value - widest, 0.0), high: value + widest }
+}
+
+// Each batch's sum of `amount` over its nodes, by their weights.
+fn Tally.total_by_links(self, amount: fn(Int) -> F64) -> List<F64> {
+  List.filled_by(
+    @weights.size,
+    batch => @link_counts.map((links, parts) => amount(links) * parts[batch]).sum(),
+  )
 }
 
 // The range is that for as many independent nodes as would give the batches' margin (Korn and

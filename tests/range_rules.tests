@@ -14,6 +14,15 @@ pub fn check_ranges(report: Report<Int>) {
   for name in shares.traits.keys().first_items(10) + ["unheard of"] {
     check_range(ranges.of_trait(name), shares.of_trait(name), 1.0, is_explored)
   }
+
+  check_range(ranges.mean_links(), shares.mean_links(), F64.max_value(), is_explored)
+  for (low, high) in [(0, 0), (2, 2), (1, 3), (0, 1_000_000), (1, Int.max_value()), (-5, -1)] {
+    check_range(ranges.with_links(low, high), shares.with_links(low, high), 1.0, is_explored)
+  }
+
+  expect ranges.with_links(3, 2) == Range { low: 0.0, high: 0.0 }
+  whole = shares.with_links(0)
+  expect ranges.with_links(0) == Range { low: whole, high: if is_explored { whole } else { 1.0 } }
 }
 
 fn check_range(range: Range, estimate: F64, top: F64, is_explored: Bool) {

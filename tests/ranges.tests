@@ -71,6 +71,7 @@ test "a catalog, after 1,000 lookups" {
   for report in reports {
     expect report.size == :withheld and ranges_in(report).size is none
     expect report.nodes_known == 1000
+    expect width([ranges_in(report).mean_links()]) > 0.0
   }
 
   on_sale = of_trait(reports, "on sale")
@@ -117,6 +118,14 @@ test "a graph with hubs" {
   graph = graphs.with_hubs(100_000, 1)
   reports = trials(100_000, 8, 10_000, product => graph.links[product])
   expect size_holds(reports, 100_000) and size_ratio(reports) <= 1.7
+
+  few_links = reports.map(report => ranges_in(report).with_links(1, 3))
+  expect holds(few_links, F64(graph.links.count(links => 1 <= links.size <= 3)) / 100_000.0)
+  expect width(few_links) <= 0.04
+
+  means = reports.map(report => ranges_in(report).mean_links())
+  expect holds(means, F64(graph.links.sum(links => links.size)) / 100_000.0)
+    and width(means) <= 0.25
 }
 
 test "two catalogs that aren't linked" {
@@ -193,6 +202,9 @@ test "a catalog with an index" {
 
   on_sale = of_trait(outcomes.map(outcome => outcome.report), "on sale")
   expect holds(on_sale, 25_001.0 / 100_004.0) and width(on_sale) <= 0.12
+
+  // The index adds about 1 to the mean, but how much depends on the size, which is withheld.
+  expect holds(outcomes.map(outcome => ranges_in(outcome.report).mean_links()), 5.0)
 }
 
 test "a graph that's explored" {
