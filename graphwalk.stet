@@ -470,7 +470,7 @@ pub fn Survey.report(self) -> Report<Node> {
     groups: pieces.size,
     one_way_links,
     nodes_known,
-    ranges: estimates.map(found => ranges.of(@chart, reachable, found, size, nodes_known)),
+    ranges: estimates.map(found => ranges.of(@chart, @walk, reachable, found, size, nodes_known)),
     cautions: if has_shares and size is not :exact(_) {
       cautions.of(reachable, @ending == :step_limit, was_stuck: not @walk.traps.places.is_empty())
     } else {

@@ -4,6 +4,7 @@ import ./chart { Chart }
 import ./regions { GraphSize, Region, enough_starts }
 import ./shares { Shares }
 import ./tally { Reading, Tally }
+import ./walk { Walk }
 
 pub data Range { low: F64, high: F64 }
 
@@ -28,10 +29,14 @@ pub data Doubt {
   fewest: F64,
   most: F64?,
   tally: Tally,
+
+  // The steps that were dropped from short trails. Its weight is the part that they'd have had.
+  warm_up: Tally,
 }
 
 pub fn of<Node: Key + Copy + Owned>(
   chart: Chart<Node>,
+  walk: Walk,
   regions: [Region],
   estimates: Shares,
   size: GraphSize,
@@ -49,6 +54,7 @@ pub fn of<Node: Key + Copy + Owned>(
     batched = sample.batches()
     nodes = region.node_count()
     factor = sample.count_factor(chart, batched)
+    dropped = region.warm_up(chart, walk)
     doubts.push(Doubt {
       nodes,
       fewest: max(nodes / factor, F64(region.places.size)),
@@ -58,6 +64,11 @@ pub fn of<Node: Key + Copy + Owned>(
         nodes * factor
       },
       tally: tally.of(chart, weighted[..sample.visits.size], batched),
+      warm_up: tally.of(
+        chart,
+        dropped.weighted_nodes(chart, dropped.part_beside(sample)),
+        dropped.batches(),
+      ),
     })
   }
 
@@ -104,12 +115,19 @@ fn Ranges.around(self, estimate: F64, top: F64, reading_of: fn(Tally) -> Reading
   // Regions are measured independently, so their errors add up as squares.
   var below = 0.0, above = 0.0
   for doubt in @doubts {
-    reading = reading_of(doubt.tally)
+    reading = doubt.reading(reading_of)
     below += doubt.shift(@weight, estimate - reading.value, estimate - reading.low).powi(2)
     above += doubt.shift(@weight, reading.value - estimate, reading.high - estimate).powi(2)
   }
 
   Range { low: max(estimate - below.sqrt(), 0.0), high: min(estimate + above.sqrt(), top) }
+}
+
+// The region's own result. Its range reaches as much further as the dropped steps would move it.
+fn Doubt.reading(self, reading_of: fn(Tally) -> Reading) -> Reading {
+  Reading { value, low, high } = reading_of(@tally)
+  drift = @warm_up.weights.sum() * (reading_of(@warm_up).value - value)
+  Reading { value, low: low + min(drift, 0.0), high: high + max(drift, 0.0) }
 }
 
 // How far a region could move an estimate in one direction. Its own result is `lead` past the

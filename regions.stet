@@ -36,6 +36,9 @@ const repeats_per_walker_to_stand_alone = 30
 // With fewer starts than this, a region's walkers may all have kept to one corner of it.
 pub const enough_starts = 4
 
+// In a longer trail, it hardly matters just where the part that's dropped ends.
+const longest_short_trail = 100
+
 // A piece is a region if it's complete, or if it's evidently cut off from the rest. The others make
 // one region together, since in a large graph, walkers that haven't met are likely just far apart.
 pub fn of<Node: Key + Copy + Owned>(
@@ -205,13 +208,31 @@ fn sample_from<Node: Key + Copy + Owned>(chart: Chart<Node>, walk: Walk, starts:
 // A trap that walkers came upon stands for unseen nodes like it. One that they were started on
 // stands only for itself, so its visits are left out.
 fn counted_visits(walk: Walk, walker: Int, parts: Int) -> List<Int> {
-  warmed_up(walk.trails[walker], parts)
-    .filter(place => not (place < walk.start_count and walk.traps.places.has(place)))
+  warmed_up(walk.trails[walker], parts).filter(place => not is_stuck_start(walk, place))
+}
+
+fn is_stuck_start(walk: Walk, place: Int) -> Bool {
+  place < walk.start_count and walk.traps.places.has(place)
 }
 
 // Drops the first of `parts` equal parts of a trail, which says more about where the walker started
 // than about the graph. The start itself is always dropped.
 fn warmed_up(trail: [Int], parts: Int) -> [Int] { trail[trail.size.ceil_div(parts)..] }
+
+// The steps that were dropped from the first tenth of its short trails. Walkers step fastest at
+// hubs, so those are dropped too often, and thousands of such trails skew the shares noticeably.
+pub fn Region.warm_up<Node: Key + Copy + Owned>(self, chart: Chart<Node>, walk: Walk) -> Sample {
+  var dropped = List<Int>()
+  for walker in walk.walkers_of(@places.filter(place => place < walk.start_count)) {
+    trail = walk.trails[walker]
+    if trail.size > longest_short_trail { continue }
+    dropped.extend(trail[1..trail.size - warmed_up(trail, 10).size])
+  }
+
+  var sample = Sample.new()
+  sample.add(chart, dropped.filter(place => not is_stuck_start(walk, place)))
+  sample
+}
 
 // A region can't be smaller than the part of it that was seen.
 pub fn Region.node_count(self) -> F64 {

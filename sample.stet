@@ -84,6 +84,11 @@ pub fn Sample.node_count(self) -> F64 {
   @ratio_sum / (2.0 * max(@matches, @say(mean_links)))
 }
 
+// The part of the weight that this sample would have, if it were pooled with another.
+pub fn Sample.part_beside(self, other: Sample) -> F64 {
+  if @visits.is_empty() { 0.0 } else { @inverse_sum / (@inverse_sum + other.inverse_sum) }
+}
+
 // Its nodes are numbered in the order of `visits`.
 pub fn Sample.batches(self) -> Batches { Batches.new(@teams, @visits) }
 

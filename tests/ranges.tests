@@ -128,6 +128,16 @@ test "a graph with hubs" {
     and width(means) <= 0.25
 }
 
+// The estimates are a little skewed when each walker has taken about ten steps.
+test "a graph with hubs, from thousands of starts" {
+  set_time_limit(300s)
+  graph = graphs.with_hubs(100_000, 1)
+  reports = trials(100_000, 2000, 25_000, product => graph.links[product])
+  means = reports.map(report => ranges_in(report).mean_links())
+  expect holds(means, F64(graph.links.sum(links => links.size)) / 100_000.0)
+    and width(means) <= 0.25
+}
+
 test "two catalogs that aren't linked" {
   set_time_limit(300s)
   parts = [(10_007, 4), (30_011, 4)]
