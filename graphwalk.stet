@@ -404,6 +404,25 @@ pub fn Survey.report(self) -> Report<Node> {
     Int(result.cautions[at - 1]) < Int(result.cautions[at])
   }
 
+  // Starts are only taken for joined if they are.
+  claim before cautions.of(counted, _, _) {
+    every region in counted {
+      if region.is_joined { @chart.joins_all(region.places) }
+    }
+  }
+
+  // The ranges go with the report's own estimates, and have nothing in doubt once it's exact.
+  claim (result.ranges is none) == (result.shares is none)
+  claim if result.ranges is some(given) and result.shares is some(found) {
+    identical(given.estimates, found)
+      and (given.size is none) == (result.size is :withheld)
+      and given.doubts.is_empty() == @is_explored()
+  }
+
+  claim if result.ranges is some(given) and given.size is some(range) {
+    (range.high is none) == result.cautions.has(:few_starts)
+  }
+
   // No size is estimated while any region is in parts that aren't known to be joined.
   claim if result.size is :estimated(_) { regions.total_size returned :estimated(_) }
   claim before regions.total_size(counted, min_repeats) {

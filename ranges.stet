@@ -42,10 +42,20 @@ pub fn of<Node: Key + Copy + Owned>(
   size: GraphSize,
   nodes_known: Int,
 ) -> Ranges {
+  claim identical(result.estimates, estimates)
+  claim result.doubts.is_empty() == regions.all(region => region.sample is none)
+  claim (result.size is none) == (size is :withheld)
+  claim if result.size is some(range) {
+    (range.high is none)
+      == (size is :estimated(_) and regions.any(region => region.has_few_starts()))
+  }
+
   all_nodes = regions.sum(region => region.node_count())
   all_starts = regions.sum(region => region.start_count)
   var weight = 0.0, doubts = List<Doubt>()
-  for region in regions {
+  for at, region in regions {
+    invariant doubts.is_empty() == regions[..at].all(done => done.sample is none)
+
     weighted = region.weighted_nodes(chart)
     weight += weighted.sum(node => node.weight)
 
@@ -89,11 +99,19 @@ fn most_by_starts(region: Region, all_nodes: F64, all_starts: Int) -> F64? {
 
 // A trait that was never met has a range too, from 0.
 pub fn Ranges.of_trait(self, name: Str) -> Range {
+  claim if 0.0 <= @estimates.of_trait(name) <= 1.0 {
+    @suits(result, @estimates.of_trait(name), 1.0)
+  }
+
   @around(@estimates.of_trait(name), 1.0, tally => tally.of_trait(name))
 }
 
 // The range for the share of nodes whose link count is from `low` to `high`, including both.
 pub fn Ranges.with_links(self, low: Int, high: Int = Int.max_value()) -> Range {
+  claim if low <= high and 0.0 <= @estimates.with_links(low, high) {
+    @suits(result, @estimates.with_links(low, high), 1.0)
+  }
+
   if low > high { return Range { low: 0.0, high: 0.0 } }
   estimate = @estimates.with_links(low, high)
 
@@ -106,15 +124,23 @@ pub fn Ranges.with_links(self, low: Int, high: Int = Int.max_value()) -> Range {
 }
 
 pub fn Ranges.mean_links(self) -> Range {
+  claim if 0.0 <= @estimates.mean_links() <= 1e50 {
+    @suits(result, @estimates.mean_links(), F64.infinity())
+  }
+
   estimate = @estimates.mean_links()
   @around(estimate, F64.infinity(), tally => tally.mean_links(guess: estimate))
 }
 
 // The range of a result for the whole graph, given how to read it from each unfinished region.
 fn Ranges.around(self, estimate: F64, top: F64, reading_of: fn(Tally) -> Reading) -> Range {
+  claim if 0.0 <= estimate <= min(top, 1e50) { @suits(result, estimate, top) }
+
   // Regions are measured independently, so their errors add up as squares.
   var below = 0.0, above = 0.0
-  for doubt in @doubts {
+  for at, doubt in @doubts {
+    invariant if at == 0 { below == 0.0 and above == 0.0 }
+
     reading = doubt.reading(reading_of)
     below += doubt.shift(@weight, estimate - reading.value, estimate - reading.low).powi(2)
     above += doubt.shift(@weight, reading.value - estimate, reading.high - estimate).powi(2)
@@ -163,4 +189,11 @@ fn size_range(size: GraphSize, nodes_known: Int, doubts: [Doubt], has_top: Bool)
       SizeRange { low, high: count + above.sqrt() }
     }
   }
+}
+
+// Whether neither end of a range is on the wrong side of its estimate, or outside 0 to `top`, and
+// both are the estimate if nothing is in doubt. An end that's NaN is on no side.
+spec fn Ranges.suits(self, range: Range, estimate: F64, top: F64) -> Bool {
+  not (range.low < 0.0 or estimate < range.low or range.high < estimate or top < range.high)
+    and if @doubts.is_empty() { range.low == estimate and range.high == estimate }
 }

@@ -57,9 +57,9 @@ pub fn of<Node: Key + Copy + Owned>(
     every region in result { region.is_within_reach(chart, walk.start_count) }
   }
 
-  // Only a region that's a single piece is counted in full, or has any repeats.
+  // Only a region that's a single piece is counted in full, is joined or has any repeats.
   claim every region in result {
-    if region.sample is none or region.repeats > 0 {
+    if region.sample is none or region.is_joined or region.repeats > 0 {
       any piece in pieces { region.places == piece.places }
     }
   }
@@ -108,6 +108,7 @@ fn pooled<Node: Key + Copy + Owned>(
 ) -> Region {
   claim result.sample is not none and result.places.size == pieces.sum(piece => piece.places.size)
   claim result.repeats == 0 or (pieces.size == 1 and result.places == pieces[0].places)
+  claim if result.is_joined { pieces.size == 1 and result.places == pieces[0].places }
   claim if walk.is_within_reach(chart) and every piece in pieces {
     every place in piece.places { chart.reaches(walk.start_count, place) }
   } {
