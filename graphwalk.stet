@@ -348,6 +348,7 @@ pub fn Survey.answer(edit self, node: Node, neighbors: [Node], traits: [Text] = 
   }
 
   claim every other: Node { @has_requested(other) == (old self).has_requested(other) }
+  claim @known_count() >= (old self).known_count()
   claim before Walk.step<Node>(walking, chart, walker, target, _) {
     walking.can_step_to(chart, walker, target)
   }
@@ -356,6 +357,7 @@ pub fn Survey.answer(edit self, node: Node, neighbors: [Node], traits: [Text] = 
   if request.node != node { fail :not_requested }
 
   place = @chart.add(node, neighbors, traits)
+  proof @chart.reaches_no_fewer(old @chart, min(place, @starts.size), min(place + 1, @starts.size))
   if request.walker is some(walker) {
     @walk.step(@chart, walker, place, took_lookup: true)
   } else {
@@ -390,7 +392,7 @@ pub fn Survey.report(self) -> Report<Node> {
   claim (result.size is :exact(_)) == @is_explored()
   claim if result.size is :exact(count) { count == @chart.reached_count(@starts.size) }
   claim result.groups == @chart.group_count(@starts.size)
-  claim result.nodes_known == @chart.reached_count(min(@chart.listings.size, @starts.size))
+  claim result.nodes_known == @known_count()
   claim if result.size is :exact(count) { result.nodes_known == count }
 
   // The cautions are the true ones, once each and in order.
@@ -421,6 +423,7 @@ pub fn Survey.report(self) -> Report<Node> {
 
   claim if result.ranges is some(given) and given.size is some(range) {
     (range.high is none) == result.cautions.has(:few_starts)
+      and not (range.low < F64(result.nodes_known))
   }
 
   // No size is estimated while any region is in parts that aren't known to be joined.
@@ -506,6 +509,11 @@ pub spec fn Survey.has_requested(self, node: Node) -> Bool {
 // Whether the starts, each node that's joined to them and all of their neighbors have been looked
 // up. It's only for claims.
 pub spec fn Survey.is_explored(self) -> Bool { @chart.is_explored(@starts.size) }
+
+// How many looked-up nodes are joined to a start that's been answered. It's only for claims.
+pub spec fn Survey.known_count(self) -> Int {
+  @chart.reached_count(min(@chart.listings.size, @starts.size))
+}
 
 // The first reason to end that the facts give, if they give any. It's only for claims.
 pub spec fn Survey.true_ending(self) -> Ending? {

@@ -196,3 +196,29 @@ pub proof fn Chart.lone_node_is_explored(self, place: Int) {
   require @has_place(place)
   claim @link_count(place) > 0 or @is_explored_from(place)
 }
+
+pub proof fn Chart.reaches_no_fewer(
+  self,
+  earlier: Chart<Node>,
+  earlier_starts: Int,
+  start_count: Int,
+) {
+  require earlier.listings.size <= @listings.size, earlier_starts <= start_count
+  require every from: Int {
+    every to: Int {
+      if earlier.joins_places(from, to) { @joins_places(from, to) }
+    }
+  }
+
+  claim earlier.reached_count(earlier_starts) <= @reached_count(start_count)
+
+  prove every place: Int {
+    if earlier.reaches(earlier_starts, place) { @reaches(start_count, place) }
+  }
+
+  prove every count in 0..@listings.size + 1 {
+    range_list(0, min(count, earlier.listings.size))
+        .count(place => earlier.reaches(earlier_starts, place))
+      <= range_list(0, count).count(place => @reaches(start_count, place))
+  }
+}
