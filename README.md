@@ -57,7 +57,7 @@ A node can be any type that can be a Map's key, such as Int or Text. A trait is 
 | `one_way_links` | Each link between two looked-up nodes that only one of them lists. |
 | `cautions` | The reasons not to trust the report. There are none if it has no shares, or if the size is exact. |
 
-Each caution that's true is listed once, in this order. It prints as a sentence that says what you can do. A *region* is a part of the graph that's measured by itself, as described below.
+Each caution that's true is listed once, in this order. Its `sentence()` says what you can do. A *region* is a part of the graph that's measured by itself, as described below.
 
 | Caution | When it's listed | What to do |
 |-|-|-|

@@ -44,7 +44,7 @@ test "a graph that's explored has no cautions, though it had one start and that 
 }
 
 test "each caution is a sentence of its own, which says what to do" {
-  sentences = Caution.all.map(caution => "{caution}")
+  sentences = Caution.all.map(caution => caution.sentence())
   expect Set.of(sentences).size == 4
   expect sentences.all(sentence => sentence.contains(", so ") and sentence.ends_with("."))
 }
