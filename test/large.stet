@@ -3,6 +3,7 @@ import graphwalk { Ending, Report, Survey }
 import random
 
 const huge = 200_000_000
+const kinds = 5000
 
 data Wrong { what: Text }
 
@@ -15,7 +16,10 @@ fn run(
 ) -> Report<Int> {
   began = Clock.monotonic()
   var survey = Survey<Int>.new(starts, budget), rng = random.new(1)
-  while survey.next(n => rng.below(n)) is some(node) { survey.answer(node, neighbors(node)) }
+  while survey.next(n => rng.below(n)) is some(node) {
+    survey.answer(node, neighbors(node), ["kind {node % kinds}"])
+  }
+
   if survey.ending != ending { fail Wrong { what: "the ending of {name}" } }
 
   report = survey.report()
@@ -41,6 +45,20 @@ fn has_stride(node: Int, stride: Int) -> Bool {
   rng.chance(0.5)
 }
 
+fn check_ranges(report: Report<Int>) {
+  ranges = report.ranges else fail Wrong { what: "no ranges" }
+  held = List
+    .filled_by(kinds, kind => ranges.of_trait("kind {kind}"))
+    .count(range => range.low <= 1.0 / F64(kinds) <= range.high)
+  if held < kinds * 9 / 10 { fail Wrong { what: "the traits' ranges" } }
+
+  mean = ranges.mean_links()
+  if not (15.9 < mean.low < mean.high < 16.1) { fail Wrong { what: "the mean's range" } }
+  if ranges.size is some(size) and not (size.high is some(high) and size.low < F64(huge) < high) {
+    fail Wrong { what: "the size's range" }
+  }
+}
+
 fn main() {
   var rng = random.new(2)
   strides = List.filled_by(16, _ => 1 + rng.below(huge - 1))
@@ -58,6 +76,8 @@ fn main() {
     if not (report.shares is some(shares) and shares.mean_links().is_near(16.0, 0.1)) {
       fail Wrong { what: "the mean link count" }
     }
+
+    check_ranges(report)
   }
 
   leaves = 100_000
