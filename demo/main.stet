@@ -1,5 +1,5 @@
 // Surveys a made-up catalog of related products, and sets the estimates beside the truth.
-import graphwalk { Survey }
+import graphwalk { Range, Survey }
 import random
 
 const catalog_size = 100_000
@@ -30,15 +30,21 @@ fn make_catalog() -> List<Product> {
 
 fn percent(share: F64) -> Text { "{(100.0 * share).to_fixed(1)}%" }
 
-fn print_share(catalog: [Product], label: Str, estimate: F64, matches: fn(Product) -> Bool) {
+fn print_share(
+  catalog: [Product],
+  label: Str,
+  estimate: F64,
+  range: Range,
+  matches: fn(Product) -> Bool,
+) {
   truth = F64(catalog.count(product => matches(product))) / F64(catalog.size)
-  Console.print("{label}: {percent(estimate)} (truly {percent(truth)})")
+  ends = "from {percent(range.low)} to {percent(range.high)}"
+  Console.print("{label}: {percent(estimate)}, {ends} (truly {percent(truth)})")
 }
 
-fn main() {
-  catalog = make_catalog()
+fn print_survey(catalog: [Product], budget: Int) {
   var rng = random.new(2)
-  var survey = Survey<Int>.new([20, 10_000, 45_000, 80_000], budget: 5000)
+  var survey = Survey<Int>.new([20, 10_000, 45_000, 80_000], budget)
   while survey.next(n => rng.below(n)) is some(id) {
     survey.answer(id, catalog[id].related, catalog[id].traits)
   }
@@ -51,9 +57,24 @@ fn main() {
     :withheld => "size: withheld, with only {report.repeats} repeat encounters"
   })
 
-  if report.shares is some(shares) {
+  Console.print(
+    if report.ranges?.size is some(range) {
+      top = range.high.map(high => "to {high.to_fixed(0)}") else "up"
+      "size range: from {range.low.to_fixed(0)} {top}"
+    } else {
+      "nodes known: {report.nodes_known}"
+    }
+  )
+
+  if report.shares is some(shares) and report.ranges is some(ranges) {
     for name in ["bestseller", "on sale"] {
-      print_share(catalog, name, shares.of_trait(name), product => product.traits.has(name))
+      print_share(
+        catalog,
+        name,
+        shares.of_trait(name),
+        ranges.of_trait(name),
+        product => product.traits.has(name),
+      )
     }
 
     for (low, high) in [(1, 3), (4, 7), (8, 31)] {
@@ -61,10 +82,20 @@ fn main() {
         catalog,
         "{low} to {high} links",
         shares.with_links(low, high),
+        ranges.with_links(low, high),
         product => low <= product.related.size <= high,
       )
     }
   }
 
+  for caution in report.cautions { Console.print("caution: {caution.sentence()}") }
   for link in report.one_way_links { Console.print("one-way link: {link.from} to {link.to}") }
+}
+
+// The first budget is too small to trust, and its report says so.
+fn main() {
+  catalog = make_catalog()
+  print_survey(catalog, budget: 100)
+  Console.print("")
+  print_survey(catalog, budget: 5000)
 }
