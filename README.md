@@ -1,5 +1,5 @@
 # graphwalk
-A Stet package that estimates what a graph is like when it's too large to list, and can be explored only by asking for one node's neighbors. You give it starting nodes, a lookup budget and random numbers, and answer its requests. It gives you the share of nodes with each trait, the spread of link counts and the number of nodes.
+A Stet package that estimates what a graph is like when it's too large to list, and can be explored only by asking for one node's neighbors. You give it starting nodes, a lookup budget and random numbers, and answer its requests. It gives you the share of nodes with each trait, the spread of link counts and the number of nodes, each with a 95% range, and says when not to trust them.
 
 Add it with `stet add PATH/TO/THIS/FOLDER local/graphwalk`.
 
@@ -18,22 +18,31 @@ fn main() {
   }
 
   report = survey.report()
-  if report.shares is some(shares) {
+  for caution in report.cautions { Console.print(caution.sentence()) }
+
+  if report.shares is some(shares) and report.ranges is some(ranges) {
+    range = ranges.of_trait("on sale")
     Console.print("on sale: {shares.of_trait("on sale").to_fixed(2)}")
+    Console.print("  from {range.low.to_fixed(2)} to {range.high.to_fixed(2)}")
     Console.print("links per product: {shares.mean_links().to_fixed(1)}")
   }
 
   Console.print(match report.size {
     :exact(count) => "exactly {count} products"
     :estimated(count) => "about {count.to_fixed(0)} products"
-    :withheld => "too few repeat encounters to tell the size"
+    :withheld => "at least {report.nodes_known} products"
   })
+
+  if report.ranges?.size is some(range) {
+    top = range.high.map(high => "to {high.to_fixed(0)}") else "up"
+    Console.print("  from {range.low.to_fixed(0)} {top}")
+  }
 
   for link in report.one_way_links { Console.print("{link.from} lists {link.to}, but not back") }
 }
 ```
 
-demo/main.stet surveys a catalog with hubs, and prints the estimates beside the truth. Build it with `stet build demo/main.stet -o tmp/demo`.
+demo/main.stet surveys a catalog with hubs, and prints the estimates, ranges and cautions beside the truth. Build it with `stet build demo/main.stet -o tmp/demo`.
 
 ## Calls
 A node can be any type that can be a Map's key, such as Int or Text. A trait is a Text.
@@ -51,6 +60,7 @@ A node can be any type that can be a Map's key, such as Int or Text. A trait is 
 |-|-|
 | `shares` | `traits` and `link_counts`, with `of_trait(name)`, `with_links(low, high)` and `mean_links()`. It's none until there's something to go on. |
 | `size` | `:exact(n)` if every reachable node and all of their neighbors were looked up, or else `:estimated(n)` or `:withheld`. |
+| `ranges` | A 95% range for each estimate. `of_trait(name)`, `with_links(low, high)` and `mean_links()` each give a `low` and a `high`. `size` is none if the size is withheld, and its `high` is none under `:few_starts`. `ranges` is none just when `shares` is. |
 | `nodes_known` | How many looked-up nodes your answers show to be reachable. It never falls, and you have it even while the size is withheld. |
 | `repeats` | The repeat encounters that count toward the size. It can fall as the survey goes on, and a size that was given can be withheld again. |
 | `groups` | How many groups the starts are in. It's 1 once they're all known to be joined. |
@@ -76,12 +86,51 @@ Each caution that's true is listed once, in this order. Its `sentence()` says wh
 The walkers use frontier sampling, which visits a node in proportion to its link count, so each visit is weighted by the inverse of that count. The size comes from how often different walkers visit the same node. The results describe only the nodes that two-way links join to your starts.
 
 - **Give about 8 unrelated starts.** From 4 to 16 do nearly as well. Walkers from one start stay near each other for a while. In a graph of tight clusters, or one like a line or a grid, they can take their own neighborhood for all that's reachable from there, and **the size can then be far too small,** and the shares only local. Be wary if you gave one start, if `groups` is more than 1 or if the survey ended with `:step_limit`.
-- **A size takes about 10 √n lookups for n nodes,** or twice that from one start. One that has only just been released tends to be low, and can be off by a factor of two. Among tight clusters or on a grid, it can be ten times too large, even from several starts. The shares aren't withheld, and are rough if the budget is small. There are no error bars.
+- **A size takes about 10 √n lookups for n nodes,** or twice that from one start. One that has only just been released tends to be low, and can be off by a factor of two. Among tight clusters or on a grid, it can be ten times too large, even from several starts. The shares aren't withheld, and are rough if the budget is small.
 - **Many starts need more lookups for a size,** since they all have to be joined first. In a catalog of 100,003 products, a size took about 3,000 lookups from 8 starts, 5,000 from 30, 10,000 from 100 and 16,000 from 300.
 - **Starts may be in parts of the graph that aren't linked.** A part counts by its size once it's fully explored or its walkers have met often. The other parts count by their shares of the walkers that are in them. They make one *region*, and each part that counts by its size is a region of its own. The size is withheld, and `repeats` is 0, until all of each region's starts are known to be joined. So one stray start holds it back.
 - **You may start at an index page,** or come upon one. Where a walker keeps finding one-way links, it gets few turns and the others keep off its node. An index with 100,000 dead links, beside seven other starts, takes about 60 of 1,000 lookups. It takes more where the others seldom find anything new, as on a line or in a huge crowd. No link is given up for good, and the size may wait for the index to be joined. If such nodes are common and each walker takes only a few steps, their share tends to be low.
 
-A survey of 500,000 lookups, with 16 links each, takes about 3 seconds and 450 MB, apart from the lookups themselves.
+A survey of 500,000 lookups, with 16 links and one trait each, takes about 4 seconds and 550 MB, apart from the lookups themselves.
+
+## Ranges, and where they mislead
+A range comes from how much the walkers from different starts disagree, so it's wider where a trait follows clusters. Where regions are weighed by their sizes, it takes in the doubt about those too. It contains its estimate, and has some width until the graph is explored, unless it's for a span of link counts that's empty or takes in every count. Ranges cost no lookups and no random numbers.
+
+This is how many surveys in 100 had a range that held the truth, from 400 for each row. In brackets is the median width, or for the size, the median of high over low. Only surveys that gave a size count toward its rate, and "-" means that under a quarter did. Starts were drawn at random unless the row says otherwise. slow/rates.stet prints these rows.
+
+| Graph | Starts | Lookups | Every fourth node | First quarter | Last twentieth | 1 to 3 links | Mean links | Size |
+|-|-|-|-|-|-|-|-|-|
+| Catalog | 4 | 1,000 | 100 (0.075) | 98 (0.234) | 93 (0.153) | 99 (0.006) | 100 (0.047) | - |
+| Catalog | 4 | 10,000 | 100 (0.023) | 94 (0.072) | 95 (0.055) | 98 (0.001) | 100 (0.005) | 96 (3.2) |
+| Catalog | 8 | 1,000 | 99 (0.067) | 93 (0.176) | 92 (0.117) | 99 (0.006) | 100 (0.047) | - |
+| Catalog | 8 | 10,000 | 99 (0.021) | 93 (0.059) | 96 (0.041) | 96 (0.001) | 100 (0.005) | 98 (2.5) |
+| Catalog | 2,000 | 25,000 | 100 (0.014) | 98 (0.025) | 95 (0.014) | 98 (0.000) | 100 (0.002) | - |
+| Hubs | 4 | 1,000 | 98 (0.104) | 100 (0.085) | 99 (0.061) | 99 (0.100) | 96 (0.585) | - |
+| Hubs | 4 | 10,000 | 99 (0.031) | 99 (0.026) | 98 (0.018) | 100 (0.030) | 96 (0.178) | 96 (1.3) |
+| Hubs | 8 | 1,000 | 97 (0.080) | 98 (0.074) | 97 (0.048) | 100 (0.082) | 94 (0.460) | - |
+| Hubs | 8 | 10,000 | 98 (0.025) | 100 (0.022) | 96 (0.014) | 100 (0.025) | 93 (0.138) | 98 (1.3) |
+| Hubs | 2,000 | 25,000 | 98 (0.015) | 99 (0.015) | 98 (0.008) | 100 (0.020) | 99 (0.116) | 92 (1.1) |
+| Clusters | 4 | 1,000 | 99 (0.074) | 89 (0.650) | 49 (0.038) | 100 (0.006) | 95 (0.320) | - |
+| Clusters | 4 | 10,000 | 100 (0.023) | 94 (0.297) | 94 (0.154) | 97 (0.003) | 95 (0.097) | 94 (41.2) |
+| Clusters | 8 | 1,000 | 98 (0.066) | 93 (0.536) | 57 (0.138) | 98 (0.006) | 92 (0.273) | - |
+| Clusters | 8 | 10,000 | 100 (0.022) | 96 (0.247) | 93 (0.119) | 96 (0.002) | 97 (0.079) | 96 (17.6) |
+| Clusters | 2,000 | 25,000 | 99 (0.014) | 96 (0.041) | 96 (0.021) | 94 (0.002) | 96 (0.057) | - |
+| Two catalogs | 8, half in each | 8,000 | 100 (0.032) | 100 (0.324) | 99 (0.085) | 99 (0.001) | 100 (0.011) | 98 (2.9) |
+| Grid | 4 | 1,000 | 100 (0.080) | 72 (0.844) | 29 (0.007) | 58 (0.056) | 100 (0.054) | - |
+| Grid | 8 | 1,000 | 100 (0.072) | 90 (0.602) | 46 (0.007) | 59 (0.053) | 100 (0.054) | - |
+| Clusters | 8, close together | 1,000 | 100 (0.071) | 70 (0.422) | 44 (0.025) | 94 (0.007) | 94 (0.217) | 0 (4.8) |
+| Grid | 8, close together | 1,000 | 100 (0.072) | 6 (0.007) | 2 (0.007) | 44 (0.009) | 97 (0.053) | - |
+
+The catalog is like the example's, with 100,003 products, and the two catalogs have 10,007 and 30,011. The hubs and the clusters have 100,000 nodes. Clusters are of 200 consecutive nodes, and one link in 100 leaves them. The grid is 300 by 300. So the first quarter and the last twentieth follow the clusters, and are bands of the grid.
+
+**No range is right on every graph, and there may be no caution when one is wrong.**
+- **Starts that lie close together** agree with each other, so their ranges are narrow and can be far off. From eight in one cluster, the size's range never held. A survey can't tell how you chose its starts, so draw them at random.
+- **A trait that keeps to a few clusters can be missed altogether.** It then gets the narrow range of one that's scattered and rare. With 1,000 lookups, the range for a twentieth of the clusters held only about half the time. Don't read a range from 0 as proof that such a trait is rare. The same goes for link counts that keep to one place, like a grid's edge.
+- **On a grid or a line,** walkers never get far, so each start tells of just one spot. Give many starts.
+- **With fewer than four starts,** no rate is promised. One start's ranges describe only its own neighborhood, and those from two are very wide.
+- **Under `:stuck`,** the ranges don't make up for the share of stuck nodes being low.
+
+Ranges are wider than they need be for a trait that's scattered or keeps to hubs, and when nearly all of the graph has been seen. They're also wide while a region has few starts or too few repeats, since its weight is then little more than a guess.
 
 ## What's proved
 These are proved for nodes that are Ints or Texts. A node is *reachable* if two-way links join it to a start. The graph is *explored* once every reachable node and all of their neighbors have been looked up.
@@ -104,6 +153,13 @@ These are proved for nodes that are Ints or Texts. A node is *reachable* if two-
 - A size is estimated only if the report's `repeats` is at least `min_repeats`, and is withheld only if it's less. Which encounters count as repeats, and the counting of them, are only tested.
 - No size is estimated unless your answers join up each region, whatever the starts and options. When a part becomes a region of its own is only tested.
 - `groups` is the number of different starts that your answers don't join to an earlier start.
+- `nodes_known` is the number of looked-up nodes that your answers join to an answered start. It never falls, and equals an exact size.
+
+**Ranges and cautions**
+- A report has ranges just when it has shares, and the size has one unless it's withheld. Making a report, or asking for a range, can't change the survey.
+- For a share from 0 to 1, neither end of its range is on the wrong side of it, or outside 0 to 1. The same goes for the mean link count, with no top. Once the graph is explored, both ends are the estimate. That no end is NaN is only tested, as is the range of an empty span.
+- The size's range never starts below `nodes_known`, and has no high end just when `:few_starts` is listed.
+- There are no cautions without shares, or once the graph is explored. Otherwise they come in order, none twice. `:step_limit` is listed just when that's the ending, and `:stuck` just when a node has been marked as stuck. When a node is marked, and when the other two cautions are listed, are only tested.
 
 **Where the proofs stop.** They're about calls that don't panic or run out of memory. Indexes and arithmetic that aren't proved safe are checked at run time. For `random_below`, they use a function that hands out any list of numbers. proved.stet's whole graph is finite, and doesn't change during the survey.
 
@@ -112,6 +168,8 @@ These are proved for nodes that are Ints or Texts. A node is *reachable* if two-
 - That a node's one-way links don't keep the other walkers from walking, that it counts as about one node, and that enough budget still explores the graph.
 - That the estimates are near the truth, on graphs with hubs, one-way links and separate parts, of up to 200 million nodes, and with few walkers or many.
 - That every share is from 0 to 1.
+- How often the ranges hold the truth, and how wide they are (tests/ranges.tests).
+- That every range has some width until the graph is explored, and that the size's range contains its estimate (tests/range_rules.tests).
 - That an explored graph's shares are exact, and that an estimated size is at least the number of nodes known to be reachable. Both are compared with a plain search after every call, on small generated graphs at every budget (tests/truth.tests).
 - Which part of a trail is dropped, when a part of the graph is measured by itself, and how the parts are weighed and added up.
 - The options' defaults, the number of walkers, and that the starts are looked up in the order given.
