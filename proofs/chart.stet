@@ -212,10 +212,6 @@ pub proof fn Chart.reaches_no_fewer(
 
   claim earlier.reached_count(earlier_starts) <= @reached_count(start_count)
 
-  prove every place: Int {
-    if earlier.reaches(earlier_starts, place) { @reaches(start_count, place) }
-  }
-
   prove every count in 0..@listings.size + 1 {
     range_list(0, min(count, earlier.listings.size))
         .count(place => earlier.reaches(earlier_starts, place))
