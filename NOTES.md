@@ -47,5 +47,5 @@ There are none.
 - The size's range has no high end just when an unfinished region has fewer than four starts.
 - The cautions come once each, in this order: an unfinished region has fewer than four starts, an unfinished region's starts aren't all known to be joined, the survey ended at its limit on steps, and a node has been stuck.
 - A span of link counts is empty if its low end is above its high end. It takes in every count if it runs from 0 or less and has no top.
-- A region with few starts, starts that aren't joined or too few repeats may be of any size, as far as the shares' ranges go. But if the survey has four or more starts and the region seems smaller than the rest together, it's taken to be no larger than its repeats or its part of the starts allow.
+- A region with few starts, starts that aren't joined or too few repeats may be of any size, as far as the shares' ranges go. But if the survey has four or more starts and the region seems smaller than the rest together, it's taken to be no larger than its part of the starts allows, or than its repeats do, up to ten times its estimate.
 - Where trails are short, a share's or the mean's range also reaches as far as the steps that were dropped from them would move it.

@@ -6,6 +6,10 @@ import ./shares { Shares }
 import ./tally { Reading, Tally }
 import ./walk { Walk }
 
+// A sample with hardly any repeats allows almost any size. Where the starts suggest a smaller one,
+// it may only raise the region's node count by this factor.
+const most_factor_against_starts = 10.0
+
 pub data Range { low: F64, high: F64 }
 
 // It has no high end if an unfinished region has too few starts to rule out a much larger graph.
@@ -69,7 +73,8 @@ pub fn of<Node: Key + Copy + Owned>(
       nodes,
       fewest: max(nodes / factor, F64(region.places.size)),
       most: if region.may_be_far_larger() {
-        most_by_starts(region, all_nodes, all_starts).map(most => max(most, nodes * factor))
+        by_sample = nodes * min(factor, most_factor_against_starts)
+        most_by_starts(region, all_nodes, all_starts).map(most => max(most, by_sample))
       } else {
         nodes * factor
       },

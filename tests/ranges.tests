@@ -170,6 +170,13 @@ test "one stray start among many doesn't leave every share in doubt" {
   expect holds(first, 503.0 / 10_510.0) and width(first) <= 0.3
 }
 
+test "nor do two stray starts, whose walkers can't meet" {
+  set_time_limit(120s)
+  parts = [(503, 1), (503, 1), (10_007, 20)]
+  first = of_trait(List.filled_by(seeds, seed => survey_apart(parts, 5500, seed)), "first")
+  expect holds(first, 503.0 / 11_013.0) and width(first) <= 0.6
+}
+
 test "many starts on a ring give ranges that hold, even if they're given in order" {
   set_time_limit(120s)
   reports = List.filled_by(seeds, seed => {
