@@ -1,11 +1,12 @@
 # Notes
 
 ## Open questions about the spec
-There are none.
+- **Should a budget below the lookups already made be accepted?** It's refused, since lookups would then exceed the budget (rule 2). To stop a survey, set its budget to `lookups()`.
+- **Should a budget be refused if the steps already taken are past its limit on steps?** It's accepted, since it covers the lookups, and the survey walks no further. The survey keeps what it has learned, so it has gone further than one that had that budget from the outset.
 
 ## Rules that must always hold
 1. I'm never asked for the same node twice.
-2. I'm never asked for more lookups than my budget.
+2. I'm never asked for more lookups than my budget, however I change it.
 3. I'm told of every link that my answers show to run only one way, and of no other.
 4. Walkers cross only two-way links, so a node that they can't reach never counts in my results.
 5. A well-linked node counts for no more than any other.
@@ -18,11 +19,18 @@ There are none.
 12. A range always contains its estimate. It never claims certainty about a graph that isn't explored, unless it's for a span of link counts that's empty or takes in every count.
 13. Ranges cost no lookups and no random numbers, and asking for them never changes the survey.
 14. A caution is listed just when it's true, unless the report has no shares or the graph is explored. Then there are none.
+15. Changing the budget loses nothing that the survey has learned.
+16. The change itself costs no lookups and no random numbers, and moves no estimate or range.
 
 ## Other rules that a user would notice
 - A start, a neighbor or a trait that's given twice counts once, and a node's link to itself is ignored.
 - The starts are looked up first, in the order given.
 - A request counts against the budget when it's made, whether or not it's answered.
+- The budget may be changed at any time. The new one is a total, and the limit on steps follows it. A refused budget changes nothing, and nor does the one that the survey already has.
+- A new budget that's too small for the starts is refused as it is for a new survey. One that covers the starts, but not the lookups so far, is refused as already spent.
+- A survey that ended at its budget or its limit on steps has no ending from the moment that a new budget leaves it both lookups and steps. Otherwise its ending is the first reason that's true of the new budget. One that ended as explored stays so.
+- A new budget never ends a survey by itself: the next call for a request does. An awaited request is still awaited, and its answer finishes the step that it was for, even past a lowered limit.
+- The same random numbers give the same requests, ending and final report as if the last budget had been given at the outset, unless more steps were taken than it allows.
 - A walker stays put at a one-way link, and the link counts for the node that lists it. So "the reachable part" is what two-way links join to the starts.
 - A node is stuck once the one-way links tried there in a row, times its link count, come to 2,500, and until a walker leaves it.
 - Each one-way link that's tried at a stuck node holds all stuck nodes for 40 more steps, or 4 if it took no lookup. No walker steps onto a held node, and one that stays on it rests. A resting walker gets turns as if it had one link, and spends a step on waking before it tries another.
