@@ -95,6 +95,16 @@ Problem is Shown {
   }
 }
 
+// A new budget doesn't cover the lookups so far. This isn't a case of Problem, since programs that
+// match all of those would no longer compile.
+pub data AlreadySpent { lookups: Int }
+
+AlreadySpent is Shown {
+  fn text(self) -> Text {
+    "the budget must be at least {@lookups}, to cover the lookups so far"
+  }
+}
+
 // A request has no walker if it's for a starting node.
 type Request<Node: Key + Copy + Owned> { node: Node, walker: Int? }
 
@@ -138,8 +148,11 @@ pub unique type Survey<Node: Key + Copy + Owned> {
     @walk.can_move(start) or @chart.is_explored_from(start)
   }
 
-  // The steps stay within their limit, and a request leaves room for the step that it's for.
-  claim 0 <= @walk.steps and @walk.steps + Int(@request is not none) <= @step_limit()
+  // No step is begun past the limit, so the steps only exceed one that was lowered under them.
+  claim every method {
+    @steps_begun() <= max((old self).steps_begun(), @step_limit())
+  }
+  claim 0 <= @walk.steps
   claim if @chart.listings.size < @starts.size { @walk.steps == 0 }
 
   // A survey that has ended gives the true reason.
@@ -148,10 +161,9 @@ pub unique type Survey<Node: Key + Copy + Owned> {
     every walker: Int { not @walk.can_move(walker) }
   }
 
-  // What the caller asked for never changes.
-  claim every method {
-    @budget == old @budget and @options == old @options and identical(@starts, old @starts)
-  }
+  // What the caller asked for never changes, unless they set a new budget.
+  claim every method { @options == old @options and identical(@starts, old @starts) }
+  claim every method except [set_budget] { @budget == old @budget }
 
 // A start that's given twice counts once. Looking up the starts comes out of the budget.
 pub fn Survey.new(starts: [Node], budget: Int, options: Options = Options {}) -> Survey<Node>
@@ -159,6 +171,7 @@ pub fn Survey.new(starts: [Node], budget: Int, options: Options = Options {}) ->
   claim succeeds == (not starts.is_empty() and budget >= Set.of(starts).size)
   claim if succeeds { result.budget == budget and result.lookups() == 0 }
   claim if succeeds { result.options == options and result.ending is none }
+  claim if succeeds { result.steps_begun() == 0 }
   claim if succeeds {
     every node: Node { result.starts.has(node) == starts.has(node) }
   }
@@ -173,6 +186,20 @@ pub fn Survey.new(starts: [Node], budget: Int, options: Options = Options {}) ->
 
   walk = Walk.new(distinct.size, options.min_walkers)
   Survey { budget, options, starts: distinct, chart: Chart.new(), walk }
+}
+
+// Sets the total of lookups, which counts those made so far, and with it the limit on steps. A
+// survey that ended at either limit goes on if that leaves it both lookups and steps.
+pub fn Survey.set_budget(edit self, budget: Int) fails Problem | AlreadySpent {
+  if budget < @starts.size { fail Problem.budget_too_small(@starts.size) }
+  if budget < @lookups() { fail AlreadySpent { lookups: @lookups() } }
+
+  @budget = budget
+  if @ending is some(:budget_spent | :step_limit) {
+    // The old ending may be untrue by now, and a method can't be called while it is.
+    @ending = none
+    @ending = @limit_reached()
+  }
 }
 
 // How many nodes have been requested, including one that's awaiting its answer.
@@ -519,8 +546,13 @@ pub spec fn Survey.known_count(self) -> Int {
 pub spec fn Survey.true_ending(self) -> Ending? {
   if @is_explored() { return :explored }
   if @chart.listings.size == @budget { return :budget_spent }
-  if @walk.steps == @step_limit() { return :step_limit }
+  if @walk.steps >= @step_limit() { return :step_limit }
   none
 }
 
 spec fn Survey.step_limit(self) -> Int { @budget * @options.steps_per_lookup }
+
+// A walker's request begins a step, which its answer finishes.
+spec fn Survey.steps_begun(self) -> Int {
+  @walk.steps + Int(@request is some(request) and request.walker is not none)
+}
