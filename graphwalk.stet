@@ -287,15 +287,16 @@ fn Survey.reason_to_end(edit self) -> Ending? {
     result == @true_ending()
   }
 
-  limit = @limit_reached()
-
   // A sweep reads the whole chart, so the gaps between sweeps double.
-  if limit is not none or @walk.steps >= @next_sweep {
+  if @walk.steps >= @next_sweep {
     @retire_finished_walkers()
     @next_sweep = 2 * @walk.steps + 1
   }
 
-  // A limit forces a sweep, so it's never the reason given for a graph that's been explored.
+  // A limit is never the reason given for a graph that's been explored. Otherwise it leaves the
+  // walkers and the sweeps alone, so that a new budget carries on as if there had been no stop.
+  limit = @limit_reached()
+  if limit is not none and not @has_more_to_find() { @retire_finished_walkers() }
   prove if limit is not none and @is_explored() { @walk.choices() == 0 }
   if @walk.choices() == 0 { :explored } else { limit }
 }
@@ -309,6 +310,13 @@ fn Survey.limit_reached(self) -> Ending? {
   // It divides, since the product could overflow if the budget is meant as "no limit".
   if @walk.steps / @options.steps_per_lookup >= @budget { return :step_limit }
   none
+}
+
+fn Survey.has_more_to_find(self) -> Bool {
+  require @chart.listings.size >= @starts.size
+  claim result == not @is_explored()
+
+  not @chart.pieces(@starts.size).all(piece => piece.is_complete)
 }
 
 // A walker in a complete piece can learn nothing more, and would only use up the others' steps.

@@ -1,14 +1,16 @@
 // Changes a survey's budget, and compares it with one that had that budget from the outset.
-import graphwalk { AlreadySpent, Options, Problem, Survey }
+import graphwalk { AlreadySpent, Options, Problem, Report, Survey }
 import random
 import ./catalogs { related }
+import ./graphs { Graph, SmallNode, Strand }
 
-type World = catalog(Int) | line
+type World = catalog(Int) | line | stored(Graph)
 
 fn World.links(self, product: Int) -> List<Int> {
   match self {
     :catalog(count) => related(product, count)
     :line => [product - 1, product + 1]
+    :stored(graph) => graph.links[product]
   }
 }
 
@@ -225,4 +227,80 @@ test "an awaited answer finishes its step, though the limit has been lowered und
   run.survey.set_budget(3000)
   run.finish()
   check_match(run, line(3000, seed))
+}
+
+// The walkers in the small part retire once it's explored, and every later step depends on when.
+test "stopping for a new budget doesn't change when an explored part's walkers retire" {
+  seed = each(0..10)
+  world = World.stored(graphs.side_by_side(graphs.with_hubs(20, 1), graphs.with_hubs(500, 1)))
+  var run = Run.new(world, [19, 519], each(10, 30, 60, 90), seed)
+  run.finish()
+  run.survey.set_budget(300)
+  run.finish()
+  check_match(run, Run.new(world, [19, 519], 300, seed))
+}
+
+// Sets a budget, and checks that nothing changes that shouldn't.
+fn Run.try_budget(edit self, budget: Int, start_count: Int, steps_per_lookup: Int) {
+  before = @survey.report()
+  (old_budget, ending, pending) = (@survey.budget, @survey.ending, @survey.pending())
+  if budget < max(start_count, @asked.size) {
+    expect @survey.set_budget(budget) fails _
+    expect @survey.budget == old_budget and @survey.ending == ending
+  } else {
+    @survey.set_budget(budget)
+    expect @survey.budget == budget
+    if ending is none or ending == :explored or budget == old_budget {
+      expect @survey.ending == ending
+    } else if budget == @asked.size {
+      expect @survey.ending == :budget_spent
+    } else if @draws >= budget * steps_per_lookup {
+      expect @survey.ending == :step_limit
+    } else {
+      expect @survey.ending is none
+    }
+  }
+
+  after = @survey.report()
+  expect @survey.pending() == pending and @survey.lookups() == @asked.size
+  expect Report { ..after, cautions: before.cautions } == before
+  expect after.cautions.filter(caution => caution != :step_limit)
+    == before.cautions.filter(caution => caution != :step_limit)
+  expect after.cautions.has(:step_limit) == (@survey.ending == :step_limit)
+}
+
+type SmallBudget = Int where -1 <= it <= 12
+type FewSteps = Int where 1 <= it <= 3
+
+// Each call is a request or an answer, whichever is due. The budget is set after them.
+data Stage { calls: SmallNode, budget: SmallBudget }
+
+type Stages = List<Stage> where it.size <= 12
+type FewStrands = List<Strand> where it.size <= 12
+
+test "any changes of budget lose nothing, and match the last budget given at the outset" (
+  strands: FewStrands,
+  stages: Stages,
+  steps_per_lookup: FewSteps,
+  seed: Int,
+) {
+  world = World.stored(graphs.tangle(strands))
+  options = Options { steps_per_lookup, min_walkers: 2, min_repeats: 1 }
+  var run = Run.new(world, [0, 1], 3, seed, options)
+  for stage in stages {
+    most_draws = max(run.draws, run.survey.budget * steps_per_lookup)
+    for _ in 0..stage.calls {
+      if run.survey.pending() is none { _ = run.ask() } else { run.answer() }
+    }
+
+    expect run.asked.size <= run.survey.budget and run.draws <= most_draws
+    run.try_budget(stage.budget, 2, steps_per_lookup)
+  }
+
+  // Steps can't be taken back, so the last budget has to allow those so far.
+  last = max(run.survey.budget, run.draws.ceil_div(steps_per_lookup))
+  run.survey.set_budget(last)
+  if run.survey.pending() is not none { run.answer() }
+  run.finish()
+  check_match(run, Run.new(world, [0, 1], last, seed, options))
 }
