@@ -120,6 +120,9 @@ pub unique type Survey<Node: Key + Copy + Owned> {
 
   // The step at which to look for complete pieces again.
   next_sweep: Int = 0,
+
+  // What showed that there was more to find, when a limit was last reached.
+  lead: Node? = none,
   request: Request<Node>? = none,
   pub readonly ending: Ending? = none,
 }
@@ -147,6 +150,8 @@ pub unique type Survey<Node: Key + Copy + Owned> {
   claim every start in 0..min(@chart.listings.size, @starts.size) {
     @walk.can_move(start) or @chart.is_explored_from(start)
   }
+
+  claim if @lead is some(node) { @chart.is_neighbor(@starts.size, node) }
 
   // No step is begun past the limit, so the steps only exceed one that was lowered under them.
   claim every method {
@@ -312,11 +317,15 @@ fn Survey.limit_reached(self) -> Ending? {
   none
 }
 
-fn Survey.has_more_to_find(self) -> Bool {
+// It reads the chart only once its last lead has been looked up, or a budget that's raised in many
+// small stages would take quadratic time.
+fn Survey.has_more_to_find(edit self) -> Bool {
   require @chart.listings.size >= @starts.size
   claim result == not @is_explored()
 
-  not @chart.pieces(@starts.size).all(piece => piece.is_complete)
+  if @lead is some(node) and not @chart.listings.has(node) { return true }
+  @lead = @chart.unseen_neighbor(@starts.size)
+  @lead is not none
 }
 
 // A walker in a complete piece can learn nothing more, and would only use up the others' steps.
