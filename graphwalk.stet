@@ -196,6 +196,20 @@ pub fn Survey.new(starts: [Node], budget: Int, options: Options = Options {}) ->
 // Sets the total of lookups, which counts those made so far, and with it the limit on steps. A
 // survey that ended at either limit goes on if that leaves it both lookups and steps.
 pub fn Survey.set_budget(edit self, budget: Int) fails Problem | AlreadySpent {
+  claim succeeds == (budget >= @starts.size and budget >= (old self).lookups())
+  claim if succeeds { @budget == budget }
+  claim if fails or budget == old @budget { identical(self, old self) }
+
+  // The answers, the walkers and an awaited request all stay as they were.
+  claim identical(@chart, old @chart) and identical(@walk, old @walk)
+  claim identical(@request, old @request) and @next_sweep == old @next_sweep
+
+  claim if old @ending is none or old @ending == :explored {
+    @ending == old @ending
+  } else {
+    (@ending is none) == (@lookups() < @budget and @walk.steps < @step_limit())
+  }
+
   if budget < @starts.size { fail Problem.budget_too_small(@starts.size) }
   if budget < @lookups() { fail AlreadySpent { lookups: @lookups() } }
 

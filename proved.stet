@@ -5,24 +5,35 @@ import ./chart { Chart }
 import ./graphwalk { Options, Problem, Report, Survey }
 
 // Anything that a caller can do to a survey, in turn or out of it.
-pub type Call<Node: Key + Copy + Owned> = next(List<Int>) | answer(Node, List<Node>, List<Text>)
+pub type Call<Node: Key + Copy + Owned> =
+  | next(List<Int>)
+  | answer(Node, List<Node>, List<Text>)
+  | set_budget(Int)
 
-// Makes any calls on a new survey, and returns every node that it asked for.
+// Every node that a survey asked for, and the last budget that it accepted.
+pub data Requests<Node: Key + Copy + Owned> { asked: List<Node>, allowed: Int }
+
+// Makes any calls on a new survey.
 pub fn requests<Node: Key + Copy + Owned>(
   starts: [Node],
   budget: Size,
   options: Options,
   calls: [Call<Node>],
-) -> List<Node> {
-  claim result.size <= budget
-  claim every i in 0..result.size {
-    every j in 0..i { result[i] != result[j] }
+) -> Requests<Node> {
+  claim result.asked.size <= result.allowed
+  claim result.allowed == budget or calls.has(:set_budget(result.allowed))
+  claim every i in 0..result.asked.size {
+    every j in 0..i { result.asked[i] != result.asked[j] }
   }
 
-  var survey = Survey<Node>.new(starts, budget, options) catch _ { return [] }
-  var asked = List<Node>()
+  var asked = List<Node>(), allowed: Int = budget
+  var survey = Survey<Node>.new(starts, budget, options) catch _ {
+    return Requests { asked, allowed }
+  }
+
   for call in calls {
-    invariant survey.budget == budget and asked.size == survey.lookups()
+    invariant survey.budget == allowed and asked.size == survey.lookups()
+    invariant allowed == budget or calls.has(:set_budget(allowed))
     invariant every node in asked { survey.has_requested(node) }
 
     match call {
@@ -32,10 +43,14 @@ pub fn requests<Node: Key + Copy + Owned>(
         if request is some(node) { asked.push(node) }
       }
       :answer(node, neighbors, traits) => survey.answer(node, neighbors, traits) catch _ {}
+      :set_budget(total) => {
+        survey.set_budget(total) catch _ { continue }
+        allowed = total
+      }
     }
   }
 
-  asked
+  Requests { asked, allowed }
 }
 
 // Surveys any graph, with any random numbers that are in range, and reports after any number of
