@@ -44,6 +44,35 @@ fn main() {
 
 demo/main.stet surveys a catalog with hubs, and prints the estimates, ranges and cautions beside the truth. Build it with `stet build demo/main.stet -o tmp/demo`.
 
+## Adding lookups in stages
+`set_budget` sets a new total at any time, and the limit on steps follows it. With the imports and `related` from above, this doubles the budget until a range is narrow enough or a ceiling is reached. An explored graph's ranges have no width, so it stops then too.
+
+```stet
+fn main() {
+  ceiling = 8000
+  var rng = random.new(1)
+  var survey = Survey<Int>.new([10, 3000, 5500, 8200], budget: 500)
+  loop {
+    while survey.next(n => rng.below(n)) is some(id) {
+      survey.answer(id, related(id), traits: if id % 4 == 0 { ["on sale"] } else { [] })
+    }
+
+    on_sale = survey.report().ranges?.of_trait("on sale")
+    is_narrow = on_sale is some(range) and range.high - range.low <= 0.05
+    if is_narrow or survey.budget >= ceiling { break }
+    survey.set_budget(min(2 * survey.budget, ceiling))
+  }
+
+  Console.print("stopped after {survey.lookups()} lookups")
+  for caution in survey.report().cautions { Console.print(caution.sentence()) }
+}
+```
+
+- **Stages cost no accuracy.** The same random numbers give the same requests and final report as if the last budget had been given at the outset. But a range can be narrow by luck, and the more often you look, the likelier you are to stop at such a one. The rates below are for budgets that were fixed beforehand.
+- **A survey that ended at either limit goes on** if the new budget leaves it both lookups and steps. Its ending is cleared at once, along with any `:step_limit` caution. One that's explored stays so, and a request that awaits its answer still does.
+- **The budget can't go below `lookups()`,** which counts an awaited request. To allow no more, call `survey.set_budget(survey.lookups())`.
+- **Steps aren't taken back.** If a lower budget allows fewer than were taken, the survey keeps them and walks no further. It has then gone further than one that had that budget from the outset.
+
 ## Calls
 A node can be any type that can be a Map's key, such as Int or Text. A trait is a Text.
 
@@ -53,6 +82,7 @@ A node can be any type that can be a Map's key, such as Int or Text. A trait is 
 | `next(random_below)` | Returns the next node to look up, or none at the end. It fails if the last request is unanswered, or a random number is out of range. |
 | `answer(node, neighbors, traits)` | Answers that request. For a node that doesn't exist, give no neighbors. |
 | `pending()` | Returns the unanswered request. If your lookup fails, the survey waits, and loses nothing. |
+| `set_budget(budget)`, `budget` | Sets a new total of lookups, and gives the current one. It fails with `Problem.budget_too_small(least)` if that doesn't cover the starts, or else with `AlreadySpent { lookups }` if it doesn't cover the lookups so far. |
 | `lookups()`, `ending` | How many requests were made, and why they stopped: `:explored`, `:budget_spent` or `:step_limit`. |
 | `report()` | Returns the results so far. |
 
@@ -73,7 +103,7 @@ Each caution that's true is listed once, in this order. Its `sentence()` says wh
 |-|-|-|
 | `:few_starts` | An unfinished region has fewer than four starts. | Give more starts, drawn at random. |
 | `:not_joined` | An unfinished region's starts aren't all known to be joined. | Allow more lookups, or give fewer starts if you gave many. |
-| `:step_limit` | The survey ended at its limit on steps. | Raise `steps_per_lookup`, or give starts that lie farther apart. |
+| `:step_limit` | The survey ended at its limit on steps. | Raise the budget or `steps_per_lookup`, or give starts that lie farther apart. |
 | `:stuck` | A node has been stuck on one-way links, so the share of such nodes may be low. | Allow more lookups, or leave dead links out of your answers. |
 
 | Option | Default | What it sets |
@@ -136,14 +166,19 @@ Ranges are wider than they need be for a trait that's scattered or keeps to hubs
 These are proved for nodes that are Ints or Texts. A node is *reachable* if two-way links join it to a start. The graph is *explored* once every reachable node and all of their neighbors have been looked up.
 
 **Requests**
-- Whatever you call, in whatever order, no node is requested twice, and the requests never outnumber the budget (proved.stet).
+- Whatever you call, in whatever order, no node is requested twice, and the requests never outnumber the last budget that was accepted (proved.stet).
 - Nothing is requested once the graph is explored.
-- No call fails if you give some starts and a budget that covers them, answer each request in turn, and keep your random numbers in range (proved.stet).
+- No call fails if you give some starts and a budget that covers them, leave that budget alone, answer each request in turn, and keep your random numbers in range (proved.stet).
 
 **Ending**
 - Each call of `next` comes to an end, as long as your source of random numbers does.
-- `next` returns none just when `ending` is set, and an ending never changes.
-- The ending is the first of these that's true, and a survey never ends without one: the graph is explored, the whole budget is spent, or the steps are at their limit. They never go past it. That a step is counted for each random number is only tested.
+- `next` returns none just when `ending` is set, and never changes an ending.
+- The ending is the first of these that's true, and a survey never ends without one: the graph is explored, the whole budget is spent, or the steps have reached their limit. No step is begun after that, so they're only past a limit that you lowered. That a step is counted for each random number is only tested.
+
+**Changing the budget**
+- A new budget is accepted just when it covers the starts and the lookups so far. One that's refused changes nothing, and nor does the one that the survey already has.
+- The answers, the walkers, their trails and any awaited request stay as they were. The call makes no request, and is given no random numbers.
+- A survey that ended at a limit loses its ending just when it's left both lookups and steps. One that's explored stays so, and one that hasn't ended gets no ending from the call.
 
 **Reports**
 - A report lists every link that your answers show to run only one way, and no other.
@@ -168,6 +203,7 @@ These are proved for nodes that are Ints or Texts. A node is *reachable* if two-
 - That a node's one-way links don't keep the other walkers from walking, that it counts as about one node, and that enough budget still explores the graph.
 - That the estimates are near the truth, on graphs with hubs, one-way links and separate parts, of up to 200 million nodes, and with few walkers or many.
 - That every share is from 0 to 1.
+- That a new budget moves no estimate or range, which failure a refused one gives, and that a survey in stages matches one that had its last budget from the outset (tests/budget.tests, and test/stages.stet with 500,000 stages).
 - How often the ranges hold the truth, and how wide they are (tests/ranges.tests).
 - That every range has some width until the graph is explored, and that the size's range contains its estimate (tests/range_rules.tests).
 - That an explored graph's shares are exact, and that an estimated size is at least the number of nodes known to be reachable. Both are compared with a plain search after every call, on small generated graphs at every budget (tests/truth.tests).
