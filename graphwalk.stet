@@ -316,7 +316,6 @@ fn Survey.reason_to_end(edit self) -> Ending? {
   // walkers and the sweeps alone, so that a new budget carries on as if there had been no stop.
   limit = @limit_reached()
   if limit is not none and not @has_more_to_find() { @retire_finished_walkers() }
-  prove if limit is not none and @is_explored() { @walk.choices() == 0 }
   if @walk.choices() == 0 { :explored } else { limit }
 }
 

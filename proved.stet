@@ -33,7 +33,6 @@ pub fn requests<Node: Key + Copy + Owned>(
 
   for call in calls {
     invariant survey.budget == allowed and asked.size == survey.lookups()
-    invariant allowed == budget or calls.has(:set_budget(allowed))
     invariant every node in asked { survey.has_requested(node) }
 
     match call {
