@@ -18,3 +18,33 @@ The owner has since settled all of these but the error bars, and NOTES.md has th
 - **Should a walker give up on a node whose links nearly all run one way?** It doesn't now. One of eight starts listed 100,000 nodes, of which one listed it back. After 1,000 lookups, most surveys gave it 100% of the shares. A limit would save the budget, but could leave reachable nodes unseen.
 - **Should there be error bars?** From eight starts, a grid of 250,000 was once given as 3.8 million. Nothing in a report tells such a size from a good one.
 - **Should `min_walkers` have a top?** `Int.max_value()` panics in `Survey.new`, though it means "no limit" for the budget and the steps.
+
+## 2027-01-08
+I raised and lowered budgets at random in 30,000 small surveys, with separate parts, dead links, awaited requests and varied options. No change moved an estimate or a range, and no range missed its estimate. All 23,265 that kept within their last limit on steps matched a survey with that budget from the outset. I also timed stages on grids, trees, chains and an index, ran the loop of README.md's staged example, and checked the ranges on catalogs with dense families or with category pages.
+
+The catalogs below are TICKET.md's, and the options are the defaults.
+
+### Bugs, worst first
+1. **A few dense families make the size far too large, and its whole range lies above the truth, with no caution.**
+   - *Input:* A catalog of n products has extra nodes n + j, with j counting from 0. Those come in families of consecutive numbers, whose members all list each other. Where j is a multiple of 10, node n + j and product 10j list each other too. Lists give the catalog or the family first, in order. With `rng = random.new(seed)`, draw eight starts by `rng.below(all nodes)`, and then walk with the same `rng`.
+   - *Right answer:* n plus the extra nodes, as an unlimited budget finds. NOTES.md says that from such starts, the range should hold about 95 times in 100. README.md allows that a size among clusters may be ten times too large, but doesn't list this among the places where a range misleads.
+   - *What it did:* In the table's third row, seed 8 gave **5,705,470 for 105,003,** with a range from 2,092,450 to 15,557,063, 198 repeats and one group. In the last row, seed 8 gave 2,605,187 for 11,007. Each row is for seeds 0 to 199, and none of these surveys had a caution.
+
+   | n | Extra nodes | Budget | Range held, of 200 | Range wholly too high | Size over 10 times the truth |
+   |-|-|-|-|-|-|
+   | 100,003 | 5,000, in families of 20 | 10,000 | 107 | 92 | 0 |
+   | 100,003 | 5,000, in families of 50 | 10,000 | 84 | 115 | 23 |
+   | 100,003 | 5,000, in families of 100 | 10,000 | 123 | 74 | 68 |
+   | 10,007 | 1,000, in families of 100 | 2,000 | 117 | 81 | 77 |
+
+   Without the families, the larger catalog's range held 197 times. The third row's held 133 times from 16 starts, and 188 times with twice the budget.
+2. **Small stages take minutes where one start is in a separate chain.**
+   - *Input:* Beside a catalog, and not linked to it, pages -1 to -50,000 each list the pages next to them. The starts are 10, 3,000, 15,500, 28,200, 41,007, 57,313, 76,544 and -1, with `random.new(1)`. Begin with a budget of 8, and raise it each time the survey ends. Ask for no report until the last.
+   - *Right answer:* About the time that the last budget takes when it's given at once, since the lookups and steps are the same. Stages on grids, trees and an index cost little or nothing extra.
+   - *What it did:* With 100,003 products and a last budget of 200,000, it took 2.3 s at once, and **99 s in raises of 1.** With 500,009 and 600,000, it took 11 s at once, 54 s in raises of 100 and **6 minutes in raises of 10.** I stopped the raises of 1 after 10 minutes. Only the time was wrong.
+
+### For the owner to decide
+- **Should the staged example stop at any narrow range?** README.md warns that one can be narrow by luck, but for a trait that keeps to a few clusters, that's nearly the only way it stops early. For the last twentieth of README.md's clusters, from eight random starts, 260 of 400 surveys stopped at a narrow range, and **3 of those 260 held the truth.** All but 8 had a caution, which the example prints but doesn't wait out. For the catalog's last twentieth, the final range held in 80% of surveys, against 95% with a fixed budget of 8,000.
+- **Should the mean's range allow for stuck hubs?** README.md says that ranges don't. But few dead links are needed. I added ten category pages to 50,021 products, each with 5,000 leaves, 500 links to products and 250 dead links. The mean's range held in 38 of 100 surveys after 2,000 lookups, and in 68 after 10,000, all with `:stuck`. Without the dead links it held in 92 and 95.
+- **Should a start that doesn't exist count as a node?** It does, since it's answered like one with no links. The catalog of 101, with two such starts, is "exactly 103".
+- **Should a budget be refused if more steps were taken than it allows?** This is NOTES.md's open question, and an exception to the ticket's promise. In the ticket's case 5, a budget lowered from 1,000 to 200 left 43 lookups made, where 200 from the outset makes 17. Nothing is lost.
