@@ -165,6 +165,8 @@ Ranges are wider than they need be for a trait that's scattered or keeps to hubs
 ## What's proved
 These are proved for nodes that are Ints or Texts. A node is *reachable* if two-way links join it to a start. The graph is *explored* once every reachable node and all of their neighbors have been looked up.
 
+No proof says that a share or an estimated size is near the truth, or that a range holds it.
+
 **Requests**
 - Whatever you call, in whatever order, no node is requested twice, and the requests never outnumber the last budget that was accepted (proved.stet).
 - Nothing is requested once the graph is explored.
@@ -173,12 +175,13 @@ These are proved for nodes that are Ints or Texts. A node is *reachable* if two-
 **Ending**
 - Each call of `next` comes to an end, as long as your source of random numbers does.
 - `next` returns none just when `ending` is set, and never changes an ending.
-- The ending is the first of these that's true, and a survey never ends without one: the graph is explored, the whole budget is spent, or the steps have reached their limit. No step is begun after that, so they're only past a limit that you lowered. That a step is counted for each random number is only tested.
+- The ending is the first of these that's true, and a survey never ends without one: the graph is explored, the whole budget is spent, or the steps have reached their limit.
+- No step is begun once the steps have reached their limit. They can only exceed it if you lower the budget. That a step is counted for each random number is only tested.
 
 **Changing the budget**
 - A new budget is accepted just when it covers the starts and the lookups so far. One that's refused changes nothing, and nor does the one that the survey already has.
 - The answers, the walkers, their trails and any awaited request stay as they were. The call makes no request, and is given no random numbers.
-- A survey that ended at a limit loses its ending just when it's left both lookups and steps. One that's explored stays so, and one that hasn't ended gets no ending from the call.
+- If a survey ended at its budget or its limit on steps, its ending is cleared just when the new budget leaves it both lookups and steps. One that's explored stays so, and one that hasn't ended gets no ending from the call.
 
 **Reports**
 - A report lists every link that your answers show to run only one way, and no other.
@@ -191,10 +194,12 @@ These are proved for nodes that are Ints or Texts. A node is *reachable* if two-
 - `nodes_known` is the number of looked-up nodes that your answers join to an answered start. It never falls, and equals an exact size.
 
 **Ranges and cautions**
-- A report has ranges just when it has shares, and the size has one unless it's withheld. Making a report, or asking for a range, can't change the survey.
-- For a share from 0 to 1, neither end of its range is on the wrong side of it, or outside 0 to 1. The same goes for the mean link count, with no top. Once the graph is explored, both ends are the estimate. That no end is NaN is only tested, as is the range of an empty span.
+
+A report without shares has no ranges and no cautions, so these rules are for one that has shares. That a report has them once a step is taken, or the graph is explored, is only tested.
+- It has ranges, including one for the size unless that's withheld. Making a report, or asking for a range, can't change the survey.
+- A share's range contains the share, and stays within 0 to 1. The mean link count's contains the mean, and never goes below 0. Once the graph is explored, both ends are the estimate. The proof assumes that the estimate is itself within those bounds, and that neither end is NaN. Those are only tested, as is the range for an empty span of link counts.
 - The size's range never starts below `nodes_known`, and has no high end just when `:few_starts` is listed.
-- There are no cautions without shares, or once the graph is explored. Otherwise they come in order, none twice. `:step_limit` is listed just when that's the ending, and `:stuck` just when a node has been marked as stuck. When a node is marked, and when the other two cautions are listed, are only tested.
+- There are no cautions once the graph is explored. Until then they come in order, none twice. `:step_limit` is listed just when that's the ending, and `:stuck` just when a node has been marked as stuck. When a node is marked, and when the other two cautions are listed, are only tested.
 
 **Where the proofs stop.** They're about calls that don't panic or run out of memory. Indexes and arithmetic that aren't proved safe are checked at run time. For `random_below`, they use a function that hands out any list of numbers. proved.stet's whole graph is finite, and doesn't change during the survey.
 
