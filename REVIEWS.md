@@ -48,3 +48,31 @@ The catalogs below are TICKET.md's, and the options are the defaults.
 - **Should the mean's range allow for stuck hubs?** README.md says that ranges don't. But few dead links are needed. I added ten category pages to 50,021 products, each with 5,000 leaves, 500 links to products and 250 dead links. The mean's range held in 38 of 100 surveys after 2,000 lookups, and in 68 after 10,000, all with `:stuck`. Without the dead links it held in 92 and 95.
 - **Should a start that doesn't exist count as a node?** It does, since it's answered like one with no links. The catalog of 101, with two such starts, is "exactly 103".
 - **Should a budget be refused if more steps were taken than it allows?** This is NOTES.md's open question, and an exception to the ticket's promise. In the ticket's case 5, a budget lowered from 1,000 to 200 left 43 lookups made, where 200 from the outset makes 17. Nothing is lost.
+
+## 2027-01-08, second review
+I checked the ranges on graphs that the last review didn't list: home pages, shared menus, lists cut off at 100 links, heavy tails, small worlds, products that link only to categories, orphans and many separate parts. I used 8 to 2,000 starts, and also 1,000 walkers on eight starts.
+
+I found no fault in the calls. In 3,000 small surveys, bad random numbers, calls out of turn, wrong or repeated answers, doubled lists and a report after every answer left the final report as it would have been. In their 308,000 reports, each range that I asked for contained its estimate, and had some width until the graph was explored. Every tenth report was saved as JSON, and came back the same. Huge Ints, Texts, tuples, lists and optionals as nodes all gave the same results.
+
+The catalogs below are TICKET.md's. Unless I say otherwise, the options are the defaults and the seeds are 0 to 99. Starts are drawn by `rng.below` from `rng = random.new(seed)`, and the walk uses the same `rng`.
+
+### Bugs
+1. **A home page with a few dead links counts as dozens of nodes, so the mean link count is several times too high, with a narrow range.**
+   - *Input:* A catalog of n products has a home page, node n, which alone has the trait "home". Each product lists its four neighbors and then the home page. The home page lists every product in order, and then -1 to -d, which don't exist. Start from eight products.
+   - *Right answer:* A mean of 6.01 (6.00 with no dead links), and a share of 1/(n + 1) for "home", as exploring the smaller catalog finds. NOTES.md's rule 5 says that a well-linked node counts for no more than any other, and README.md that such a node "counts as about one node". The `:stuck` caution and README.md warn only that its share may be *low*, so a user would take the mean to be too low as well.
+   - *What it did:* In the table's second row, seed 2 looked up just four dead links. It gave **a mean of 56.7, with a range from 51.0 to 62.5,** and 51 times the true share for "home". Over that row, the median was 26 times the true share. The last review asked whether the mean's range should allow for stuck hubs, but here the estimate itself is wrong.
+
+   | n | d | Budget | `min_walkers` | Mean, median | Mean, highest | Range held | Range wholly too high |
+   |-|-|-|-|-|-|-|-|
+   | 1,000,003 | 0 | 1,000 | 8 | 6.0 | 6.1 | 96 | 1 |
+   | 1,000,003 | 10,000 | 1,000 | 8 | 30.8 | 79.4 | 6 | 94 |
+   | 1,000,003 | 10,000 | 10,000 | 8 | 6.0 | 6.5 | 53 | 45 |
+   | 100,003 | 1,000 | 1,000 | 8 | 8.4 | 13.4 | 7 | 93 |
+   | 100,003 | 0 | 10,000 | 1,000 | 6.0 | 6.0 | 99 | 0 |
+   | 100,003 | 1,000 | 10,000 | 1,000 | 15.1 | 15.1 | 0 | 100 |
+
+### For the owner to decide
+- **Should ranges allow for starts that aren't joined?** README.md says that such parts count by their walkers, but doesn't list that among the places where a range misleads. Beside 100,003 products, I put 25,000 nodes in separate families of five. From 2,000 starts among all the nodes, and 10,000 lookups, the families got 0.12, where they're 0.02 of the reachable nodes. **The range never held,** though with 25,000 lookups it always did. With fifty separate catalogs of 1,009 in place of the families, eight starts and 1,000 lookups, they got 0.37 for 0.03, and it held 3 times. All had `:not_joined`, but so does the plain catalog at 1,000 lookups, where the ranges are good.
+- **Should more lookups make every range far wider when an index is a start?** README.md says that ranges are wide while a region has few starts. I started from seven products and an index that lists all 100,003, of which one lists it back. The range for on sale was 0.07 wide after 1,000 lookups, but **0.47 wide after 10,000 or 30,000,** when every estimate was within 0.01 of the truth. The index's own share, for one node, then had a range as wide. By 80,000 lookups, the median range was narrow again (20 seeds).
+- **Should a generous budget be able to take gigabytes on a small graph?** README.md gives 8 bytes for each step, and the ticket's case 6 uses the largest budget to mean "no limit". With a budget of 5 million, eight starts explored 100,003 products in 0.5 s and 47 MB. With a chain of 1,000 pages hung from product 0, seeds 0 to 2 took **101 s and 3.9 GB,** 51 s and 2.1 GB, and 6 s and 0.3 GB. Seed 0 spent its last 22 s in one call of `next`, after the last lookup. Only the limit on steps bounds this, and the largest budget lifts it.
+- **Should README.md warn that one unseen node can put the mean outside its range?** When that index isn't a start, walkers seldom find it, but it takes the true mean from 4 to 5. From eight starts and 10,000 lookups, the mean's range was 0.005 wide and held once, and 99 reports had no caution. No survey could know better, but README.md's warning is about rare traits and link counts, and doesn't name the mean.
