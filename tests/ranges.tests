@@ -15,7 +15,7 @@ fn traits_of(product: Int) -> List<Text> {
 }
 
 // Reports on surveys of `count` products, from starts that are drawn at random.
-fn trials(
+pub fn trials(
   count: Int,
   start_count: Size,
   budget: Int,
@@ -50,7 +50,7 @@ fn width(ranges: [Range]) -> F64 { median(ranges.map(range => range.high - range
 const catalog_on_sale = 25_001.0 / 100_003.0
 
 // A size that's withheld, or whose range has no high end, doesn't count as holding.
-fn size_holds(reports: [Report<Int>], truth: Int) -> Bool {
+pub fn size_holds(reports: [Report<Int>], truth: Int) -> Bool {
   reports.count(report => {
     report.ranges?.size is some(range)
       and range.high is some(high)
