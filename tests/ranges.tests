@@ -50,12 +50,14 @@ fn width(ranges: [Range]) -> F64 { median(ranges.map(range => range.high - range
 const catalog_on_sale = 25_001.0 / 100_003.0
 
 // A size that's withheld, or whose range has no high end, doesn't count as holding.
+pub fn holds_size(report: Report<Int>, truth: Int) -> Bool {
+  report.ranges?.size is some(range)
+    and range.high is some(high)
+    and range.low <= F64(truth) <= high
+}
+
 pub fn size_holds(reports: [Report<Int>], truth: Int) -> Bool {
-  reports.count(report => {
-    report.ranges?.size is some(range)
-      and range.high is some(high)
-      and range.low <= F64(truth) <= high
-  }) >= 85
+  reports.count(report => holds_size(report, truth)) >= 85
 }
 
 fn size_ratio(reports: [Report<Int>]) -> F64 {
