@@ -35,6 +35,7 @@
 - A node is stuck once the one-way links tried there in a row, times its link count, come to 2,500, and until a walker leaves it.
 - Each one-way link that's tried at a stuck node holds all stuck nodes for 40 more steps, or 4 if it took no lookup. No walker steps onto a held node, and one that stays on it rests. A resting walker gets turns as if it had one link, and spends a step on waking before it tries another.
 - A start that has been stuck counts as just one node in the shares, and visits to it aren't counted. Any other node that has been stuck counts as at least one. Like every visited node, it may also stand for unseen ones.
+- The more often a start's walkers visit a node and its neighbors, the less say each of those visits has in an estimated size. So two walkers' stays in one dense family count as about one meeting.
 - Once any node has been stuck, nodes with more than 20 links have less say in an estimated size.
 - The first tenth of each walker's trail isn't counted, or the first half where all of a region's walkers share one start.
 - A repeat encounter is a node that was visited by walkers from different starts. By default a size needs 30 of them. One start may give an estimated size.

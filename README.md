@@ -113,7 +113,7 @@ Each caution that's true is listed once, in this order. Its `sentence()` says wh
 | `steps_per_lookup` | 100 | The limit on steps, as a multiple of the budget. A step to a node that was already looked up costs no lookup, but does take 8 bytes. |
 
 ## How it works, and how far to trust it
-The walkers use frontier sampling, which visits a node in proportion to its link count, so each visit is weighted by the inverse of that count. The size comes from how often different walkers visit the same node. The results describe only the nodes that two-way links join to your starts.
+The walkers use frontier sampling, which visits a node in proportion to its link count, so each visit is weighted by the inverse of that count. The size comes from how often different walkers visit the same node. A place where they linger, such as a dense family of one product's sizes and colors, has no more say in that than one that they pass through. The results describe only the nodes that two-way links join to your starts.
 
 - **Give about 8 unrelated starts.** From 4 to 16 do nearly as well. Walkers from one start stay near each other for a while. In a graph of tight clusters, or one like a line or a grid, they can take their own neighborhood for all that's reachable from there, and **the size can then be far too small,** and the shares only local. Be wary if you gave one start, if `groups` is more than 1 or if the survey ended with `:step_limit`.
 - **A size takes about 10 √n lookups for n nodes,** or twice that from one start. One that has only just been released tends to be low, and can be off by a factor of two. Among tight clusters or on a grid, it can be ten times too large, even from several starts. The shares aren't withheld, and are rough if the budget is small.
@@ -206,7 +206,7 @@ A report without shares has no ranges and no cautions, so these rules are for on
 ## What's only tested
 - That every link of every walker's node is equally likely to be tried, until a one-way link is, and that the weights undo the pull of well-linked nodes.
 - That a node's one-way links don't keep the other walkers from walking, that it counts as about one node, and that enough budget still explores the graph.
-- That the estimates are near the truth, on graphs with hubs, one-way links and separate parts, of up to 200 million nodes, and with few walkers or many.
+- That the estimates are near the truth, on graphs with hubs, dense families, one-way links and separate parts, of up to 200 million nodes, and with few walkers or many.
 - That every share is from 0 to 1.
 - That a new budget moves no estimate or range, which failure a refused one gives, and that a survey in stages matches one that had its last budget from the outset (tests/budget.tests, and test/stages.stet with 500,000 stages).
 - How often the ranges hold the truth, and how wide they are (tests/ranges.tests).

@@ -65,9 +65,8 @@ pub fn of<Node: Key + Copy + Owned>(
 
     // There's no doubt about a region that was looked up in full.
     sample = region.sample else continue
-    batched = sample.batches()
     nodes = region.node_count()
-    factor = sample.count_factor(chart, batched)
+    factor = region.count.factor
     dropped = region.warm_up(chart, walk)
     doubts.push(Doubt {
       nodes,
@@ -78,7 +77,7 @@ pub fn of<Node: Key + Copy + Owned>(
       } else {
         nodes * factor
       },
-      tally: tally.of(chart, weighted[..sample.visits.size], batched),
+      tally: tally.of(chart, weighted[..sample.visits.size], sample.batches()),
       warm_up: tally.of(
         chart,
         dropped.weighted_nodes(chart, dropped.part_beside(sample)),

@@ -1,7 +1,7 @@
 // Divides the reachable part into regions that are each measured by themselves, and adds up their
 // sizes.
 import ./chart { Chart, Piece }
-import ./sample { Sample }
+import ./sample { Count, Sample }
 import ./shares { Shares, Weighted }
 import ./walk { Walk }
 
@@ -15,6 +15,9 @@ pub data Region {
 
   // A region that was looked up in full needs no sample.
   sample: Sample?,
+
+  // What the sample says of its size.
+  count: Count = Count {},
 
   // How many of the sample's repeats speak for the whole region.
   repeats: Int = 0,
@@ -89,7 +92,8 @@ pub fn of<Node: Key + Copy + Owned>(
     if sample.repeats() >= repeats_per_walker_to_stand_alone * walk.walkers_of(piece.starts).size {
       traps = traps_among(walk, piece.places)
       repeats = sample.repeats()
-      regions.push(Region { places: piece.places, start_count, sample, repeats, traps })
+      count = sample.count(chart)
+      regions.push(Region { places: piece.places, start_count, sample, count, repeats, traps })
     } else {
       others.push(piece)
     }
@@ -124,6 +128,7 @@ fn pooled<Node: Key + Copy + Owned>(
 
   starts = pieces.flat_map(piece => piece.starts)
   sample = sample_from(chart, walk, starts)
+  count = sample.count(chart)
   traps = traps_among(walk, places)
   telling = telling_repeats(sample, walk, starts)
 
@@ -135,20 +140,21 @@ fn pooled<Node: Key + Copy + Owned>(
   // The shares can't wait for that. Once enough starts have met, the sample is their best guide.
   has_met_widely = min(telling, starts.size - pieces.size) >= min_repeats
   if repeats >= min_repeats or has_met_widely {
-    return Region { places, start_count: starts.size, is_joined, sample, repeats, traps }
+    return Region { places, start_count: starts.size, is_joined, sample, count, repeats, traps }
   }
 
   // Walkers that don't meet may be far apart in a large graph, or each shut in a small one. Those
   // that are shut in come back over their own ground, and count for only what that suggests. The
-  // others get their part of the whole sample's count, which is 0 if there's just one walker.
-  per_visit = sample.node_count() / F64(max(sample.visit_count(), 1))
+  // others get their part of the whole sample's count.
+  per_visit = count.nodes / F64(max(sample.visit_count(), 1))
   rough_count = pieces.sum(piece => {
     own = sample_by_quarters(chart, walk, piece.starts)
-    if own.repeats() > 0 { return own.node_count() }
-    max(own.node_count(), per_visit * F64(own.visit_count()))
+    nodes = own.count(chart).nodes
+    if own.repeats() > 0 { return nodes }
+    max(nodes, per_visit * F64(own.visit_count()))
   })
 
-  Region { places, start_count: starts.size, is_joined, sample, repeats, rough_count, traps }
+  Region { places, start_count: starts.size, is_joined, sample, count, repeats, rough_count, traps }
 }
 
 fn traps_among(walk: Walk, places: [Int]) -> Set<Int> {
@@ -236,11 +242,7 @@ pub fn Region.warm_up<Node: Key + Copy + Owned>(self, chart: Chart<Node>, walk: 
 }
 
 // A region can't be smaller than the part of it that was seen.
-pub fn Region.node_count(self) -> F64 {
-  known = F64(@places.size)
-  sample = @sample else return known
-  max(known, @rough_count else sample.node_count())
-}
+pub fn Region.node_count(self) -> F64 { max(F64(@places.size), @rough_count else @count.nodes) }
 
 // A region that was looked up in full has had enough starts, however few.
 pub fn Region.has_few_starts(self) -> Bool { @sample is not none and @start_count < enough_starts }

@@ -113,7 +113,12 @@ fn sampled(chart: Chart<Int>, first: Int, repeats: Int, known: Size) -> Region {
   var sample = Sample.new()
   sample.add(chart, List.filled_by(10, i => first + i))
   sample.add(chart, List.filled_by(10, i => first + 10 - repeats + i))
-  Region { places: List.filled_by(known, i => first + i), sample, repeats }
+  Region {
+    places: List.filled_by(known, i => first + i),
+    sample,
+    count: sample.count(chart),
+    repeats,
+  }
 }
 
 // Their sizes are a count of 10, an estimate of 50, and an estimate of 20 where 40 were seen.

@@ -1,8 +1,8 @@
-// Node n has n + 1 links.
+// Node n has n + 1 links. One is to the next node, and the rest are to nodes that aren't looked up.
 fn staircase() -> Chart<Int> {
   var chart = Chart<Int>.new()
   for node in 0..4 {
-    _ = chart.add(node, List.filled_by(node + 1, i => 100 + i), [])
+    _ = chart.add(node, [node + 1] + List.filled_by(node, i => 100 + i), [])
   }
 
   chart
@@ -23,23 +23,39 @@ test "a repeat is a node that two teams visited, however often" {
 type Place = Int where 0 <= it < 4
 
 test "the node count is what going through every pair of visits gives" (teams: List<List<Place>>) {
-  var visits = List<(Int, Int)>()
-  for team, places in teams {
-    for place in places { visits.push((team, place)) }
-  }
-
-  // Whole twelfths are exact, where thousands of added floats would drift.
-  var twelfths = 0, matches = 0
-  for (team, place) in visits {
-    for (other_team, other_place) in visits {
-      if team == other_team { continue }
-      twelfths += 12 * (place + 1) / (other_place + 1)
-      if place == other_place { matches += 1 }
-    }
-  }
-
   sample = sample_of(teams.map(places => places.map(place => Int(place))))
-  expect sample.node_count().is_near(F64(twelfths) / 12.0 / F64(max(matches, 2)), 1e-9)
+  batched = sample.batches()
+  var visits = List<(Int, Int)>()
+  for node, place in sample.visits.keys() {
+    for batch, count in batched.visits_to(node) { visits.grow_by(count, (batch, place)) }
+  }
+
+  var ratios = 0.0, matches = 0.0, all_say = 0.0
+  for (batch, place) in visits {
+    // Whole twelfths are exact, where thousands of added floats would drift.
+    var twelfths = 0, same = 0, nearby = 0
+    for (other_batch, other_place) in visits {
+      if batch == other_batch {
+        nearby += Int(other_place == place or other_place == place + 1)
+      } else {
+        twelfths += 12 * (place + 1) / (other_place + 1)
+        same += Int(place == other_place)
+      }
+    }
+
+    say = 1.0 / F64(max(nearby, 3)).powi(2)
+    ratios += say * F64(twelfths) / 12.0
+    matches += say * F64(same)
+    all_say += say
+  }
+
+  nodes = if visits.is_empty() {
+    0.0
+  } else {
+    ratios / max(matches, 2.0 * all_say / F64(visits.size))
+  }
+
+  expect sample.count(staircase()).nodes.is_near(nodes, 1e-9)
 }
 
 test "nodes that are visited in proportion to their link counts get equal weights" {
@@ -57,5 +73,5 @@ test "damping hubs doesn't skew the node count, if visits are in proportion to l
 
   var sample = Sample.new(damps_hubs: each(false, true))
   for _ in 0..2 { sample.add(chart, visits) }
-  expect sample.node_count().is_near(4.0, 1e-9)
+  expect sample.count(chart).nodes.is_near(4.0, 1e-9)
 }

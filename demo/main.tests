@@ -18,8 +18,8 @@ test "the demo's estimates are close to the truth, and its ranges hold it" {
     "one-way link: 20 to 10000",
     "",
     "lookups: 5000",
-    "size: about 98449 (truly 100000)",
-    "size range: from 79684 to 121633",
+    "size: about 96438 (truly 100000)",
+    "size range: from 66889 to 139040",
     "bestseller: 10.9%, from 9.8% to 12.1% (truly 10.9%)",
     "on sale: 31.2%, from 29.5% to 32.9% (truly 30.0%)",
     "1 to 3 links: 39.6%, from 37.1% to 42.2% (truly 40.0%)",
