@@ -48,3 +48,10 @@ test "each caution is a sentence of its own, which says what to do" {
   expect Set.of(sentences).size == 4
   expect sentences.all(sentence => sentence.contains(", so ") and sentence.ends_with("."))
 }
+
+test "the caution about stuck nodes warns of errors either way" {
+  sentence = Caution.stuck.sentence()
+  expect ["share", "mean link count", "too low or too high", "outside their ranges"].all(
+    words => sentence.contains(words)
+  )
+}

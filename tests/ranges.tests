@@ -33,19 +33,19 @@ pub fn trials(
   })
 }
 
-fn ranges_in(report: Report<Int>) -> Ranges { report.ranges else panic("there are no ranges") }
+pub fn ranges_in(report: Report<Int>) -> Ranges { report.ranges else panic("there are no ranges") }
 
-fn median(numbers: [F64]) -> F64 { numbers.sorted_by(number => number)[numbers.size / 2] }
+pub fn median(numbers: [F64]) -> F64 { numbers.sorted_by(number => number)[numbers.size / 2] }
 
 fn of_trait(reports: [Report<Int>], name: Str) -> List<Range> {
   reports.map(report => ranges_in(report).of_trait(name))
 }
 
-fn holds(ranges: [Range], truth: F64) -> Bool {
+pub fn holds(ranges: [Range], truth: F64) -> Bool {
   ranges.count(range => range.low <= truth <= range.high) >= 85
 }
 
-fn width(ranges: [Range]) -> F64 { median(ranges.map(range => range.high - range.low)) }
+pub fn width(ranges: [Range]) -> F64 { median(ranges.map(range => range.high - range.low)) }
 
 const catalog_on_sale = 25_001.0 / 100_003.0
 

@@ -1,0 +1,45 @@
+// Surveys catalogs whose best-linked pages have a few dead links.
+import graphwalk { Options }
+import ./catalogs { draw, related, with_missing }
+import ./ranges { holds, median, ranges_in, trials, width }
+
+test "a home page with a few dead links doesn't inflate the mean link count" {
+  set_time_limit(600s)
+  (products, dead, budget, min_walkers) =
+    each((1_000_003, 10_000, 1000, 8), (100_003, 1000, 1000, 8), (100_003, 1000, 10_000, 1000))
+  catalog = with_missing(products, dead, lists_back_every: 1)
+  reports = List.filled_by(100, seed => {
+    catalog.survey(draw(8, products, seed), budget, seed, Options { min_walkers }).report
+  })
+
+  means = reports.map(report => report.shares?.mean_links() else panic("there are no shares"))
+  expect 5.5 <= median(means) <= 6.5
+
+  ranges = reports.map(report => ranges_in(report).mean_links())
+  expect holds(ranges, 6.01) and width(ranges) < 1.0
+}
+
+const first_page = 50_021
+const first_leaf = first_page + 10
+const first_dead = first_leaf + 50_000
+
+// The products are followed by ten category pages, their leaves, and nodes that don't exist.
+fn category_links(node: Int) -> List<Int> {
+  if node >= first_dead { return [] }
+  if node >= first_leaf { return [first_page + (node - first_leaf) / 5000] }
+  if node < first_page {
+    is_listed = node % 10 == 0 and node < 50_000
+    return related(node, first_page) + if is_listed { [first_page + node % 100 / 10] } else { [] }
+  }
+
+  page = node - first_page
+  List.filled_by(5000, i => first_leaf + 5000 * page + i)
+    + List.filled_by(500, i => 100 * i + 10 * page)
+    + List.filled_by(250, i => first_dead + 250 * page + i)
+}
+
+test "the mean's range holds where category pages have a few dead links" {
+  set_time_limit(600s)
+  reports = trials(100_031, 8, each(2000, 10_000), node => category_links(node))
+  expect holds(reports.map(report => ranges_in(report).mean_links()), 3.125)
+}
