@@ -1,6 +1,7 @@
 // Surveys catalogs whose best-linked pages have a few dead links.
 import graphwalk { Options }
-import ./catalogs { draw, related, with_missing }
+import random
+import ./catalogs { draw, index, related, with_missing }
 import ./ranges { holds, median, ranges_in, trials, width }
 
 test "a home page with a few dead links doesn't inflate the mean link count" {
@@ -42,4 +43,28 @@ test "the mean's range holds where category pages have a few dead links" {
   set_time_limit(600s)
   reports = trials(100_031, 8, each(2000, 10_000), node => category_links(node))
   expect holds(reports.map(report => ranges_in(report).mean_links()), 3.125)
+}
+
+// The budgets go from far too few lookups for a size to plenty.
+test "however a page is met, it counts as about one node if most of its links are live" {
+  set_time_limit(600s)
+  most_dead_in_100 = each(1, 10, 40)
+  var near = 0, held = 0
+  for seed in 0..100 {
+    var rng = random.stream(seed, most_dead_in_100)
+    products = 10_001 + 2 * rng.below(20_000)
+    lists_back_every = 1 + rng.below(4)
+    live = products.ceil_div(lists_back_every)
+    dead = 1 + rng.below(live * most_dead_in_100 / (100 - most_dead_in_100))
+    starts = draw(8, products, seed) + if rng.chance(0.5) { [index] } else { [] }
+    options = Options { min_walkers: if rng.chance(0.5) { 8 } else { 2 + rng.below(200) } }
+    outcome = with_missing(products, dead, lists_back_every)
+      .survey(starts, 500 << rng.below(4), seed, options)
+    near += Int(0.5 < outcome.share("index") * F64(products + 1) < 2.0)
+
+    range = ranges_in(outcome.report).mean_links()
+    held += Int(range.low <= F64(4 * products + 2 * live + dead) / F64(products + 1) <= range.high)
+  }
+
+  expect near >= 95 and held >= 85
 }
