@@ -9,7 +9,7 @@
 2. I'm never asked for more lookups than my budget, however I change it.
 3. I'm told of every link that my answers show to run only one way, and of no other.
 4. Walkers cross only two-way links, so a node that they can't reach never counts in my results.
-5. A well-linked node counts for no more than any other.
+5. A well-linked node counts for no more than any other, even if a few of its links are dead.
 6. I get no size estimate until there have been enough repeat encounters.
 7. The survey ends, whatever the graph and the random numbers are.
 8. A size that's called exact is the number of reachable nodes, with none left unseen.
@@ -32,11 +32,12 @@
 - A new budget never ends a survey by itself: the next call for a request does. An awaited request is still awaited, and its answer finishes the step that it was for, even past a lowered limit.
 - The same random numbers give the same requests, ending and final report as if the last budget had been given at the outset, unless more steps were taken than it allows.
 - A walker stays put at a one-way link, and the link counts for the node that lists it. So "the reachable part" is what two-way links join to the starts.
-- A node is stuck once the one-way links tried there in a row, times its link count, come to 2,500, and until a walker leaves it.
+- A node is stuck once the one-way links tried there in a row, times its link count, come to 2,500, and until a walker leaves it. But it isn't while walkers have left it at least four times for every seven one-way links that were ever tried there.
+- A node is a trap from when it's stuck until walkers have left it that often. The caution stays even then.
 - Each one-way link that's tried at a stuck node holds all stuck nodes for 40 more steps, or 4 if it took no lookup. No walker steps onto a held node, and one that stays on it rests. A resting walker gets turns as if it had one link, and spends a step on waking before it tries another.
-- A start that has been stuck counts as just one node in the shares, and visits to it aren't counted. Any other node that has been stuck counts as at least one. Like every visited node, it may also stand for unseen ones.
+- A start that's a trap counts as just one node in the shares, and visits to it aren't counted. Any other trap counts as at least one. Like every visited node, it may also stand for unseen ones.
 - The more often a start's walkers visit a node and its neighbors, the less say each of those visits has in an estimated size. So two walkers' stays in one dense family count as about one meeting.
-- Once any node has been stuck, nodes with more than 20 links have less say in an estimated size.
+- While any node is a trap, nodes with more than 20 links have less say in an estimated size.
 - The first tenth of each walker's trail isn't counted, or the first half where all of a region's walkers share one start.
 - A repeat encounter is a node that was visited by walkers from different starts. By default a size needs 30 of them. One start may give an estimated size.
 - A region is a part of the graph that's measured by itself: one that's fully explored, one with 30 repeat encounters for each of its walkers, or all the rest together.

@@ -104,7 +104,7 @@ Each caution that's true is listed once, in this order. Its `sentence()` says wh
 | `:few_starts` | An unfinished region has fewer than four starts. | Give more starts, drawn at random. |
 | `:not_joined` | An unfinished region's starts aren't all known to be joined. | Allow more lookups, or give fewer starts if you gave many. |
 | `:step_limit` | The survey ended at its limit on steps. | Raise the budget or `steps_per_lookup`, or give starts that lie farther apart. |
-| `:stuck` | A node has been stuck on one-way links, so the share of such nodes may be low. | Allow more lookups, or leave dead links out of your answers. |
+| `:stuck` | A node has been stuck on one-way links. The share of such nodes and the mean link count may be too low or too high, and outside their ranges. | Allow more lookups, or leave dead links out of your answers. |
 
 | Option | Default | What it sets |
 |-|-|-|
@@ -119,7 +119,8 @@ The walkers use frontier sampling, which visits a node in proportion to its link
 - **A size takes about 10 √n lookups for n nodes,** or twice that from one start. One that has only just been released tends to be low, and can be off by a factor of two. Among tight clusters or on a grid, it can be ten times too large, even from several starts. The shares aren't withheld, and are rough if the budget is small.
 - **Many starts need more lookups for a size,** since they all have to be joined first. In a catalog of 100,003 products, a size took about 3,000 lookups from 8 starts, 5,000 from 30, 10,000 from 100 and 16,000 from 300.
 - **Starts may be in parts of the graph that aren't linked.** A part counts by its size once it's fully explored or its walkers have met often. The other parts count by their shares of the walkers that are in them. They make one *region*, and each part that counts by its size is a region of its own. The size is withheld, and `repeats` is 0, until all of each region's starts are known to be joined. So one stray start holds it back.
-- **You may start at an index page,** or come upon one. Where a walker keeps finding one-way links, it gets few turns and the others keep off its node. An index with 100,000 dead links, beside seven other starts, takes about 60 of 1,000 lookups. It takes more where the others seldom find anything new, as on a line or in a huge crowd. No link is given up for good, and the size may wait for the index to be joined. If such nodes are common and each walker takes only a few steps, their share tends to be low.
+- **A few dead links do no harm,** even on a home page that every product lists. Each one that's tried costs a lookup. A page can be stuck early on by bad luck, which lists `:stuck`, but it's weighed like any other once most of its links have proved live.
+- **You may start at an index page,** or come upon one. Where a walker finds mostly one-way links, it gets few turns and the others keep off its node. An index with 100,000 dead links, beside seven other starts, takes about 60 of 1,000 lookups. It takes more where the others seldom find anything new, as on a line or in a huge crowd. No link is given up for good, and the size may wait for the index to be joined. If such nodes are common and each walker takes only a few steps, their share tends to be low.
 
 A survey of 500,000 lookups, with 16 links and one trait each, takes about 4 seconds and 550 MB, apart from the lookups themselves.
 
@@ -158,7 +159,7 @@ The catalog is like the example's, with 100,003 products, and the two catalogs h
 - **A trait that keeps to a few clusters can be missed altogether.** It then gets the narrow range of one that's scattered and rare. With 1,000 lookups, the range for a twentieth of the clusters held only about half the time. Don't read a range from 0 as proof that such a trait is rare. The same goes for link counts that keep to one place, like a grid's edge.
 - **On a grid or a line,** walkers never get far, so each start tells of just one spot. Give many starts.
 - **With fewer than four starts,** no rate is promised. One start's ranges describe only its own neighborhood, and those from two are very wide.
-- **Under `:stuck`,** the ranges don't make up for the share of stuck nodes being low.
+- **Where most of a node's links are dead,** your answers may not settle its weight, and `:stuck` is listed. The share of such nodes and the mean link count may be too low or too high, and outside their ranges. With 70% of a home page's links dead, beside 100,003 products, the median survey of 1,000 lookups gave a true mean of 8.3 as 54. Leave dead links out of your answers if you can.
 
 Ranges are wider than they need be for a trait that's scattered or keeps to hubs, and when nearly all of the graph has been seen. They're also wide while a region has few starts or too few repeats, since its weight is then little more than a guess.
 
@@ -205,7 +206,7 @@ A report without shares has no ranges and no cautions, so these rules are for on
 
 ## What's only tested
 - That every link of every walker's node is equally likely to be tried, until a one-way link is, and that the weights undo the pull of well-linked nodes.
-- That a node's one-way links don't keep the other walkers from walking, that it counts as about one node, and that enough budget still explores the graph.
+- That a node's one-way links don't keep the other walkers from walking, that it counts as about one node if most of its links are live or most of the graph has been seen, and that enough budget still explores the graph.
 - That the estimates are near the truth, on graphs with hubs, dense families, one-way links and separate parts, of up to 200 million nodes, and with few walkers or many.
 - That every share is from 0 to 1.
 - That a new budget moves no estimate or range, which failure a refused one gives, and that a survey in stages matches one that had its last budget from the outset (tests/budget.tests, and test/stages.stet with 500,000 stages).

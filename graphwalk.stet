@@ -456,7 +456,7 @@ pub fn Survey.report(self) -> Report<Node> {
   claim if result.shares is none or @is_explored() { result.cautions.is_empty() }
   claim if result.shares is not none and not @is_explored() {
     result.cautions.has(:step_limit) == (@ending == :step_limit)
-      and result.cautions.has(:stuck) == (@walk.traps.places.size > 0)
+      and result.cautions.has(:stuck) == (@walk.traps.ever_stuck.size > 0)
   }
 
   claim every at in 1..result.cautions.size {
@@ -551,7 +551,11 @@ pub fn Survey.report(self) -> Report<Node> {
     nodes_known,
     ranges: estimates.map(found => ranges.of(@chart, @walk, reachable, found, size, nodes_known)),
     cautions: if has_shares and size is not :exact(_) {
-      cautions.of(reachable, @ending == :step_limit, was_stuck: not @walk.traps.places.is_empty())
+      cautions.of(
+        reachable,
+        @ending == :step_limit,
+        was_stuck: not @walk.traps.ever_stuck.is_empty(),
+      )
     } else {
       []
     },

@@ -25,7 +25,7 @@ pub data Region {
   // What it's weighed by, if too few of its walkers have met to go by the sample.
   rough_count: F64? = none,
 
-  // Those of its places where a walker has been stuck.
+  // Those of its places where walkers have been stuck, and seldom found a way out.
   traps: Set<Int> = Set(),
 }
 
@@ -215,10 +215,10 @@ fn sample_from<Node: Key + Copy + Owned>(chart: Chart<Node>, walk: Walk, starts:
 // A trap that walkers came upon stands for unseen nodes like it. One that they were started on
 // stands only for itself, so its visits are left out.
 fn counted_visits(walk: Walk, walker: Int, parts: Int) -> List<Int> {
-  warmed_up(walk.trails[walker], parts).filter(place => not is_stuck_start(walk, place))
+  warmed_up(walk.trails[walker], parts).filter(place => not is_trap_start(walk, place))
 }
 
-fn is_stuck_start(walk: Walk, place: Int) -> Bool {
+fn is_trap_start(walk: Walk, place: Int) -> Bool {
   place < walk.start_count and walk.traps.places.has(place)
 }
 
@@ -237,7 +237,7 @@ pub fn Region.warm_up<Node: Key + Copy + Owned>(self, chart: Chart<Node>, walk: 
   }
 
   var sample = Sample.new()
-  sample.add(chart, dropped.filter(place => not is_stuck_start(walk, place)))
+  sample.add(chart, dropped.filter(place => not is_trap_start(walk, place)))
   sample
 }
 

@@ -20,3 +20,22 @@ test "stuck nodes, and no others, are held for 40 steps after a lookup and 4 aft
   expect traps.is_held(place, 1043) and not traps.is_held(place, 1044)
   expect not traps.is_held(9, 1002)
 }
+
+test "a node isn't stuck while it has been left four times for every seven misses" {
+  var traps = Traps.new()
+  for _ in 0..4 { traps.leave(7) }
+  for miss in 1..=8 { expect traps.miss(7, 2500, miss, true) == (miss == 8) }
+}
+
+test "a node is a trap until its exits make up for its misses, and again once it's stuck again" {
+  var traps = Traps.new()
+  for step in 0..3 { _ = traps.miss(7, 2500, step, true) }
+  traps.leave(7)
+  expect traps.places.has(7)
+
+  traps.leave(7)
+  expect not traps.places.has(7) and traps.ever_stuck.has(7)
+
+  _ = traps.miss(7, 2500, 5, true)
+  expect traps.places.has(7)
+}

@@ -60,6 +60,14 @@ test "however many one-way links a node has, and however it's met, the others go
   expect outcome.share("on sale").is_near(0.25, 0.08)
 }
 
+// Generated inputs seldom come this close to the most dead links that a node can have unheld.
+test "the others go on walking when nearly two thirds of a home page's links are dead" {
+  seed = each(0..5)
+  catalog = with_missing(10_007, 1000 * each(15..22), lists_back_every: 1)
+  outcome = catalog.survey(draw(8, 10_007, seed), 2000, seed)
+  expect outcome.missing < outcome.lookups / 2 and outcome.missing < outcome.steps / 4
+}
+
 test "however a node with many one-way links is met, enough budget explores the graph" (
   approach: Approach,
   start_count: StartCount,
