@@ -55,3 +55,9 @@ test "the caution about stuck nodes warns of errors either way" {
     words => sentence.contains(words)
   )
 }
+
+test "the caution about starts that aren't joined warns of small separate parts" {
+  sentence = Caution.not_joined.sentence()
+  expect sentence.contains("small separate parts may count for far too much")
+  expect sentence.contains("the ranges don't allow for")
+}

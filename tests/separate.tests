@@ -1,5 +1,8 @@
-import graphwalk
+import graphwalk { Survey }
+import random
+import ./catalogs { draw, related }
 import ./graphs { side_by_side }
+import ./ranges { ranges_in }
 
 // The share that goes to the nodes numbered below `size`.
 fn share_of_first(report: graphwalk.Report<Int>, size: Int) -> F64 {
@@ -46,4 +49,42 @@ test "a small graph doesn't give the size of a large one before it stands alone"
   graph = side_by_side(graphs.with_hubs(500, 1), graphs.with_hubs(50_000, 2))
   starts = [100, 200, 300, 400, 10_000, 20_000, 30_000, 40_000]
   expect graph.report(starts, 600, each(0..3)).size == :withheld
+}
+
+// A catalog, followed by `islands` smaller ones. None is linked to another.
+data Archipelago { mainland: Int, islands: Int, island_size: Int }
+
+// How many of the nodes before this one are in other catalogs.
+fn Archipelago.offset(self, node: Int) -> Int {
+  if node < @mainland { 0 } else { node - (node - @mainland) % @island_size }
+}
+
+data Verdict { holds: Bool, is_joined: Bool }
+
+// Surveys from random starts, and judges the range for the islands' share of what's reachable.
+fn Archipelago.survey(self, start_count: Size, budget: Int, seed: Int) -> Verdict {
+  starts = draw(start_count, @mainland + @islands * @island_size, seed)
+  var survey = Survey<Int>.new(starts, budget), rng = random.new(seed)
+  while survey.next(n => rng.below(n)) is some(node) {
+    offset = @offset(node)
+    links = related(node - offset, if offset == 0 { @mainland } else { @island_size })
+    survey.answer(node, links.map(link => offset + link), if offset == 0 { [] } else { ["island"] })
+  }
+
+  reached = Set.of(starts.map(start => @offset(start)))
+  on_islands = @island_size * reached.count(offset => offset > 0)
+  truth = F64(on_islands) / F64(on_islands + if reached.has(0) { @mainland } else { 0 })
+  report = survey.report()
+  range = ranges_in(report).of_trait("island")
+  Verdict {
+    holds: range.low <= truth <= range.high,
+    is_joined: not report.cautions.has(:not_joined),
+  }
+}
+
+test "among many small islands, the range holds or the starts aren't called joined" {
+  set_time_limit(300s)
+  world = Archipelago { mainland: 50_021, islands: 120, island_size: 101 }
+  verdicts = List.filled_by(100, seed => world.survey(40, 8000, seed))
+  expect verdicts.count(verdict => verdict.holds or not verdict.is_joined) >= 95
 }
