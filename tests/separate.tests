@@ -88,3 +88,22 @@ test "among many small islands, the range holds or the starts aren't called join
   verdicts = List.filled_by(100, seed => world.survey(40, 8000, seed))
   expect verdicts.count(verdict => verdict.holds or not verdict.is_joined) >= 95
 }
+
+test "whatever the separate parts, ranges hold as promised once the starts are called joined" {
+  set_time_limit(300s)
+  verdicts = List.filled_by(300, seed => {
+    var rng = random.stream(seed, 0)
+    mainland = 3001 + 2 * rng.below(5000)
+    island_size = (4 << rng.below(9)) + 1
+    islands = 1 + rng.below(mainland / island_size)
+    Archipelago { mainland, islands, island_size }.survey(
+      4 + rng.below(40),
+      500 << rng.below(5),
+      seed,
+    )
+  })
+
+  joined = verdicts.filter(verdict => verdict.is_joined)
+  expect joined.size >= 100
+  expect 100 * joined.count(verdict => verdict.holds) >= 90 * joined.size
+}
