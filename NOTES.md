@@ -51,7 +51,7 @@
 - Once nothing is left to explore, the survey ends without spending the rest of its budget, and the shares are exact.
 - A start that's still to be looked up counts as a group of its own.
 - The nodes known are the looked-up nodes that the answers show to be reachable, with the starts that have been answered. The count never falls, and equals an exact size.
-- From four or more starts drawn at random, a range should hold the truth in about 95 surveys of 100. Where regions are weighed by their sizes, the shares' ranges include the doubt about those sizes.
+- From four or more starts drawn at random, a range should hold the truth in about 95 surveys of 100. No rate is promised while "not joined" is listed, unless the starts really lie in one connected part. Where regions are weighed by their sizes, the shares' ranges include the doubt about those sizes.
 - A share's range stays within 0 to 1, the mean's never goes below 0, and the size's never goes below the nodes known.
 - Once the graph is explored, each range is just the exact value. A report without shares has no ranges, and a withheld size has none.
 - The size's range has no high end just when an unfinished region has fewer than four starts.

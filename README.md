@@ -102,7 +102,7 @@ Each caution that's true is listed once, in this order. Its `sentence()` says wh
 | Caution | When it's listed | What to do |
 |-|-|-|
 | `:few_starts` | An unfinished region has fewer than four starts. | Give more starts, drawn at random. |
-| `:not_joined` | An unfinished region's starts aren't all known to be joined. | Allow more lookups, or give fewer starts if you gave many. |
+| `:not_joined` | An unfinished region's starts aren't all known to be joined. Small separate parts may count for far too much, and the ranges don't allow for it. | Allow more lookups, or give fewer starts if you gave many. |
 | `:step_limit` | The survey ended at its limit on steps. | Raise the budget or `steps_per_lookup`, or give starts that lie farther apart. |
 | `:stuck` | A node has been stuck on one-way links. The share of such nodes and the mean link count may be too low or too high, and outside their ranges. | Allow more lookups, or leave dead links out of your answers. |
 
@@ -118,7 +118,7 @@ The walkers use frontier sampling, which visits a node in proportion to its link
 - **Give about 8 unrelated starts.** From 4 to 16 do nearly as well. Walkers from one start stay near each other for a while. In a graph of tight clusters, or one like a line or a grid, they can take their own neighborhood for all that's reachable from there, and **the size can then be far too small,** and the shares only local. Be wary if you gave one start, if `groups` is more than 1 or if the survey ended with `:step_limit`.
 - **A size takes about 10 √n lookups for n nodes,** or twice that from one start. One that has only just been released tends to be low, and can be off by a factor of two. Among tight clusters or on a grid, it can be ten times too large, even from several starts. The shares aren't withheld, and are rough if the budget is small.
 - **Many starts need more lookups for a size,** since they all have to be joined first. In a catalog of 100,003 products, a size took about 3,000 lookups from 8 starts, 5,000 from 30, 10,000 from 100 and 16,000 from 300.
-- **Starts may be in parts of the graph that aren't linked.** A part counts by its size once it's fully explored or its walkers have met often. The other parts count by their shares of the walkers that are in them. They make one *region*, and each part that counts by its size is a region of its own. The size is withheld, and `repeats` is 0, until all of each region's starts are known to be joined. So one stray start holds it back.
+- **Starts may be in parts of the graph that aren't linked.** A part counts by its size once it's fully explored or its walkers have met often. The other parts count by their shares of the walkers that are in them, so a small one may count for far too much. They make one *region*, and each part that counts by its size is a region of its own. The size is withheld, and `repeats` is 0, until all of each region's starts are known to be joined. So one stray start holds it back.
 - **A few dead links do no harm,** even on a home page that every product lists. Each one that's tried costs a lookup. A page can be stuck early on by bad luck, which lists `:stuck`, but it's weighed like any other once most of its links have proved live.
 - **You may start at an index page,** or come upon one. Where a walker finds mostly one-way links, it gets few turns and the others keep off its node. An index with 100,000 dead links, beside seven other starts, takes about 60 of 1,000 lookups. It takes more where the others seldom find anything new, as on a line or in a huge crowd. No link is given up for good, and the size may wait for the index to be joined. If such nodes are common and each walker takes only a few steps, their share tends to be low.
 
@@ -159,6 +159,7 @@ The catalog is like the example's, with 100,003 products, and the two catalogs h
 - **A trait that keeps to a few clusters can be missed altogether.** It then gets the narrow range of one that's scattered and rare. With 1,000 lookups, the range for a twentieth of the clusters held only about half the time. Don't read a range from 0 as proof that such a trait is rare. The same goes for link counts that keep to one place, like a grid's edge.
 - **On a grid or a line,** walkers never get far, so each start tells of just one spot. Give many starts.
 - **With fewer than four starts,** no rate is promised. One start's ranges describe only its own neighborhood, and those from two are very wide.
+- **Under `:not_joined`,** no rate is promised unless your starts really lie in one connected part, and your answers can't yet show whether they do. A small separate part counts by its walkers, which may be far too much, and the ranges don't allow for it. Beside 50,021 products lay 120 separate catalogs of 101. From 40 starts and 8,000 lookups, those islands got 0.18 on average, where they were 0.015 of the reachable nodes, and the range held in 1 survey of 400. Raise the budget until the caution goes, or give fewer starts. With 16,000 lookups, they got 0.015 and it held in 398.
 - **Where most of a node's links are dead,** your answers may not settle its weight, and `:stuck` is listed. The share of such nodes and the mean link count may be too low or too high, and outside their ranges. With 70% of a home page's links dead, beside 100,003 products, the median survey of 1,000 lookups gave a true mean of 8.3 as 54. Leave dead links out of your answers if you can.
 
 Ranges are wider than they need be for a trait that's scattered or keeps to hubs, and when nearly all of the graph has been seen. They're also wide while a region has few starts or too few repeats, since its weight is then little more than a guess.

@@ -7,7 +7,7 @@ pub type Caution = few_starts | not_joined | step_limit | stuck
 pub fn Caution.sentence(self) -> Text {
   match self {
     :few_starts => "A part of the graph has fewer than four starts and may be far larger than it seems, so give more starts, drawn at random."
-    :not_joined => "Some starts aren't known to be joined and may be in separate parts of the graph, so allow more lookups, or give fewer starts if you gave many."
+    :not_joined => "Some starts aren't known to be joined, and if they aren't, small separate parts may count for far too much and the ranges don't allow for it, so allow more lookups, or give fewer starts if you gave many."
     :step_limit => "The walkers used up their steps on nodes that they had already seen, so raise steps_per_lookup, or give starts that lie farther apart."
     :stuck => "A walker was stuck at a node's one-way links, and the share of such nodes and the mean link count may be too low or too high, and outside their ranges, so allow more lookups, or leave dead links out of your answers."
   }

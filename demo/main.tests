@@ -14,7 +14,7 @@ test "the demo's estimates are close to the truth, and its ranges hold it" {
     "1 to 3 links: 38.3%, from 14.9% to 66.7% (truly 40.0%)",
     "4 to 7 links: 46.0%, from 20.0% to 75.4% (truly 43.3%)",
     "8 to 31 links: 14.7%, from 6.9% to 29.0% (truly 15.6%)",
-    "caution: Some starts aren't known to be joined and may be in separate parts of the graph, so allow more lookups, or give fewer starts if you gave many.",
+    "caution: Some starts aren't known to be joined, and if they aren't, small separate parts may count for far too much and the ranges don't allow for it, so allow more lookups, or give fewer starts if you gave many.",
     "one-way link: 20 to 10000",
     "",
     "lookups: 5000",

@@ -1,4 +1,4 @@
-// Measures how often the ranges hold the truth, and prints the table that's in README.md.
+// Measures how often the ranges hold the truth, and prints README.md's table and its islands.
 import graphwalk { Range, Survey }
 import random
 
@@ -140,6 +140,40 @@ fn Graph.print_row(self, start_count: Size, budget: Int, placing: Placing = :at_
   Console.print("| {@name} | {start_count.with_commas()}{how} | {budget.with_commas()} | {cells} |")
 }
 
+// Surveys a catalog and 120 islands of 101 products, none of them linked to another.
+fn print_islands(budget: Int) {
+  mainland = 50_021
+  var graph = Graph.new("Islands", mainland + 120 * 101)
+  graph.join_catalog(0, mainland)
+  for island in 0..120 { graph.join_catalog(mainland + 101 * island, 101) }
+
+  var truths = 0.0, shares = 0.0, held = 0, not_joined = 0
+  for seed in 0..surveys {
+    var rng = random.new(seed)
+    starts = List.filled_by(40, _ => rng.below(graph.links.size))
+    var survey = Survey<Int>.new(starts, budget)
+    while survey.next(n => rng.below(n)) is some(node) {
+      survey.answer(node, graph.links[node], if node < mainland { [] } else { ["island"] })
+    }
+
+    reached =
+      Set.of(starts.filter(start => start >= mainland).map(start => (start - mainland) / 101))
+    truth = F64(101 * reached.size) / F64(101 * reached.size + mainland)
+    report = survey.report()
+    ranges = report.ranges else panic("there are no ranges")
+    range = ranges.of_trait("island")
+    truths += truth / F64(surveys)
+    shares += ranges.estimates.of_trait("island") / F64(surveys)
+    held += Int(range.low <= truth <= range.high)
+    not_joined += Int(report.cautions.has(:not_joined))
+  }
+
+  Console.print(
+    "Islands, {budget.with_commas()} lookups: {shares.to_fixed(3)} for {truths.to_fixed(3)}"
+  )
+  Console.print("  of {surveys}, {held} held and {not_joined} weren't joined")
+}
+
 fn main() {
   for graph in [catalog(), hubs(), clusters()] {
     for (start_count, budget) in [(4, 1000), (4, 10_000), (8, 1000), (8, 10_000), (2000, 25_000)] {
@@ -150,4 +184,5 @@ fn main() {
   two_catalogs().print_row(8, 8000, :half_in_each)
   for start_count in [4, 8] { grid().print_row(start_count, 1000) }
   for graph in [clusters(), grid()] { graph.print_row(8, 1000, :close_together) }
+  for budget in [8000, 16_000] { print_islands(budget) }
 }
