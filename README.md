@@ -132,24 +132,24 @@ This is how many surveys in 100 had a range that held the truth, from 400 for ea
 | Graph | Starts | Lookups | Every fourth node | First quarter | Last twentieth | 1 to 3 links | Mean links | Size |
 |-|-|-|-|-|-|-|-|-|
 | Catalog | 4 | 1,000 | 100 (0.075) | 98 (0.234) | 93 (0.153) | 99 (0.006) | 100 (0.047) | - |
-| Catalog | 4 | 10,000 | 100 (0.023) | 94 (0.072) | 95 (0.055) | 98 (0.001) | 100 (0.005) | 96 (3.2) |
+| Catalog | 4 | 10,000 | 100 (0.023) | 94 (0.072) | 95 (0.055) | 98 (0.001) | 100 (0.005) | 96 (2.6) |
 | Catalog | 8 | 1,000 | 99 (0.067) | 93 (0.176) | 92 (0.117) | 99 (0.006) | 100 (0.047) | - |
-| Catalog | 8 | 10,000 | 99 (0.021) | 93 (0.059) | 96 (0.041) | 96 (0.001) | 100 (0.005) | 98 (2.5) |
+| Catalog | 8 | 10,000 | 99 (0.021) | 93 (0.059) | 96 (0.041) | 96 (0.001) | 100 (0.005) | 99 (2.1) |
 | Catalog | 2,000 | 25,000 | 100 (0.014) | 98 (0.025) | 95 (0.014) | 98 (0.000) | 100 (0.002) | - |
 | Hubs | 4 | 1,000 | 98 (0.104) | 100 (0.085) | 99 (0.061) | 99 (0.100) | 96 (0.585) | - |
-| Hubs | 4 | 10,000 | 99 (0.031) | 99 (0.026) | 98 (0.018) | 100 (0.030) | 96 (0.178) | 96 (1.3) |
+| Hubs | 4 | 10,000 | 99 (0.031) | 99 (0.026) | 98 (0.018) | 100 (0.030) | 96 (0.178) | 98 (1.5) |
 | Hubs | 8 | 1,000 | 97 (0.080) | 98 (0.074) | 97 (0.048) | 100 (0.082) | 94 (0.460) | - |
-| Hubs | 8 | 10,000 | 98 (0.025) | 100 (0.022) | 96 (0.014) | 100 (0.025) | 93 (0.138) | 98 (1.3) |
-| Hubs | 2,000 | 25,000 | 98 (0.015) | 99 (0.015) | 98 (0.008) | 100 (0.020) | 99 (0.116) | 92 (1.1) |
+| Hubs | 8 | 10,000 | 98 (0.025) | 100 (0.022) | 96 (0.014) | 100 (0.025) | 93 (0.138) | 99 (1.3) |
+| Hubs | 2,000 | 25,000 | 98 (0.015) | 99 (0.015) | 98 (0.008) | 100 (0.020) | 99 (0.116) | 96 (1.1) |
 | Clusters | 4 | 1,000 | 99 (0.074) | 89 (0.650) | 49 (0.038) | 100 (0.006) | 95 (0.320) | - |
-| Clusters | 4 | 10,000 | 100 (0.023) | 94 (0.297) | 94 (0.154) | 97 (0.003) | 95 (0.097) | 94 (41.2) |
+| Clusters | 4 | 10,000 | 100 (0.023) | 94 (0.297) | 94 (0.154) | 97 (0.003) | 95 (0.097) | 98 (12.1) |
 | Clusters | 8 | 1,000 | 98 (0.066) | 93 (0.536) | 57 (0.138) | 98 (0.006) | 92 (0.273) | - |
-| Clusters | 8 | 10,000 | 100 (0.022) | 96 (0.247) | 93 (0.119) | 96 (0.002) | 97 (0.079) | 96 (17.6) |
+| Clusters | 8 | 10,000 | 100 (0.022) | 96 (0.247) | 93 (0.119) | 96 (0.002) | 97 (0.079) | 99 (8.2) |
 | Clusters | 2,000 | 25,000 | 99 (0.014) | 96 (0.041) | 96 (0.021) | 94 (0.002) | 96 (0.057) | - |
-| Two catalogs | 8, half in each | 8,000 | 100 (0.032) | 100 (0.324) | 99 (0.085) | 99 (0.001) | 100 (0.011) | 98 (2.9) |
+| Two catalogs | 8, half in each | 8,000 | 100 (0.031) | 100 (0.256) | 98 (0.082) | 99 (0.001) | 100 (0.011) | 98 (2.4) |
 | Grid | 4 | 1,000 | 100 (0.080) | 72 (0.844) | 29 (0.007) | 58 (0.056) | 100 (0.054) | - |
 | Grid | 8 | 1,000 | 100 (0.072) | 90 (0.602) | 46 (0.007) | 59 (0.053) | 100 (0.054) | - |
-| Clusters | 8, close together | 1,000 | 100 (0.071) | 70 (0.422) | 44 (0.025) | 94 (0.007) | 94 (0.217) | 0 (4.8) |
+| Clusters | 8, close together | 1,000 | 100 (0.071) | 70 (0.422) | 44 (0.025) | 94 (0.007) | 94 (0.217) | 0 (4.7) |
 | Grid | 8, close together | 1,000 | 100 (0.072) | 6 (0.007) | 2 (0.007) | 44 (0.009) | 97 (0.053) | - |
 
 The catalog is like the example's, with 100,003 products, and the two catalogs have 10,007 and 30,011. The hubs and the clusters have 100,000 nodes. Clusters are of 200 consecutive nodes, and one link in 100 leaves them. The grid is 300 by 300. So the first quarter and the last twentieth follow the clusters, and are bands of the grid.
