@@ -1,0 +1,63 @@
+// Runs the loop of README.md's staged example, which programs will copy.
+import graphwalk { Range, Survey }
+import random
+import ./catalogs { draw }
+import ./graphs { Graph }
+import ./ranges { ranges_in }
+
+const ceiling = 8000
+
+fn in_stages(
+  graph: Graph,
+  is_on_sale: fn(Int) -> Bool,
+  first_budget: Int,
+  seed: Int,
+) -> Survey<Int> {
+  var rng = random.new(seed)
+  var survey = Survey<Int>.new(draw(8, graph.links.size, seed), first_budget)
+  loop {
+    while survey.next(n => rng.below(n)) is some(id) {
+      survey.answer(id, graph.links[id], traits: if is_on_sale(id) { ["on sale"] } else { [] })
+    }
+
+    on_sale = survey.report().ranges?.of_trait("on sale")
+    is_narrow = on_sale is some(range) and range.high - range.low <= 0.05
+    if is_narrow or survey.budget >= ceiling { break }
+    survey.set_budget(min(2 * survey.budget, ceiling))
+  }
+
+  survey
+}
+
+const readme: [u8] = embed "../README.md"
+const this_file: [u8] = embed "example.tests"
+
+// The lines of a file's first loop, apart from the one that answers a request.
+fn loop_in(file: [u8]) -> List<Text> {
+  text = file.utf8() else panic("it isn't text")
+  rest = text.cut_text("\n  loop \{\n").1 else panic("it has no loop")
+  rest.cut_text("\n  }\n").0
+    .lines()
+    .filter(line => not line.contains("survey.answer"))
+    .map(line => copy line)
+}
+
+test "the loop that's tested here is README.md's" { expect loop_in(this_file) == loop_in(readme) }
+
+fn holds(survey: Survey<Int>, truth: F64) -> Bool {
+  range = ranges_in(survey.report()).of_trait("on sale")
+  range.low <= truth <= range.high
+}
+
+test "the example doesn't stop early at a wrong range for a trait that keeps to a few clusters" {
+  set_time_limit(600s)
+  graph = graphs.clustered(500, 1, width: 200, far: 0.01)
+  var held = 0
+  for seed in 0..400 {
+    survey = in_stages(graph, id => id >= 95_000, 500, seed)
+    expect survey.budget == ceiling or survey.report().cautions == []
+    held += Int(holds(survey, 0.05))
+  }
+
+  expect held >= 320
+}
