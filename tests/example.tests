@@ -1,7 +1,7 @@
 // Runs the loop of README.md's staged example, which programs will copy.
 import graphwalk { Range, Survey }
 import random
-import ./catalogs { draw }
+import ./catalogs { draw, related }
 import ./graphs { Graph }
 import ./ranges { ranges_in }
 
@@ -60,4 +60,26 @@ test "the example doesn't stop early at a wrong range for a trait that keeps to 
   }
 
   expect held >= 320
+}
+
+// The trait's extent and place are drawn, and so is how far apart its nodes are.
+test "whatever the trait, the example's last range holds about as often as with no stages" {
+  set_time_limit(600s)
+  graph = match each(0..3) {
+    0 => Graph { links: List.filled_by(100_003, product => related(product, 100_003)) }
+    1 => graphs.with_hubs(100_000, 1)
+    else => graphs.clustered(500, 1, width: 200, far: 0.01)
+  }
+
+  var staged = 0, at_once = 0
+  for seed in 0..100 {
+    var rng = random.stream(seed, 0)
+    (first, extent, gap) = (rng.below(90_000), 1000 + rng.below(9000), 1 + rng.below(2))
+    on_sale = Set.of(List.filled_by(extent / gap, i => first + gap * i))
+    truth = F64(on_sale.size) / F64(graph.links.size)
+    staged += Int(holds(in_stages(graph, id => on_sale.has(id), 500, seed), truth))
+    at_once += Int(holds(in_stages(graph, id => on_sale.has(id), ceiling, seed), truth))
+  }
+
+  expect staged >= at_once - 5
 }
