@@ -45,7 +45,7 @@ fn main() {
 demo/main.stet surveys a catalog with hubs, and prints the estimates, ranges and cautions beside the truth. Build it with `stet build demo/main.stet -o tmp/demo`.
 
 ## Adding lookups in stages
-`set_budget` sets a new total at any time, and the limit on steps follows it. With the imports and `related` from above, this doubles the budget until a range is narrow enough or a ceiling is reached. An explored graph's ranges have no width, so it stops then too.
+`set_budget` sets a new total at any time, and the limit on steps follows it. With the imports and `related` from above, this doubles the budget until a range is narrow enough and there's no caution, or a ceiling is reached. An explored graph has no cautions and its ranges have no width, so it stops then too.
 
 ```stet
 fn main() {
@@ -57,9 +57,12 @@ fn main() {
       survey.answer(id, related(id), traits: if id % 4 == 0 { ["on sale"] } else { [] })
     }
 
-    on_sale = survey.report().ranges?.of_trait("on sale")
+    report = survey.report()
+    on_sale = report.ranges?.of_trait("on sale")
     is_narrow = on_sale is some(range) and range.high - range.low <= 0.05
-    if is_narrow or survey.budget >= ceiling { break }
+
+    // Under a caution, a range may be narrow only because the walkers haven't yet met the trait.
+    if (is_narrow and report.cautions.is_empty()) or survey.budget >= ceiling { break }
     survey.set_budget(min(2 * survey.budget, ceiling))
   }
 
@@ -69,6 +72,7 @@ fn main() {
 ```
 
 - **Stages cost no accuracy.** The same random numbers give the same requests and final report as if the last budget had been given at the outset. But a range can be narrow by luck, and the more often you look, the likelier you are to stop at such a one. The rates below are for budgets that were fixed beforehand.
+- **Don't stop for a narrow range while there's a caution.** A trait that keeps to a few clusters has a narrow range from 0 until a walker comes upon it, and the starts are seldom joined by then. For the last twentieth of the clusters below, from eight starts, this loop's last range held in 342 surveys of 400. Without waiting for the cautions to go, it holds in under half.
 - **A survey that ended at either limit goes on** if the new budget leaves it both lookups and steps. Its ending is cleared at once, along with any `:step_limit` caution. One that's explored stays so, and a request that awaits its answer still does.
 - **The budget can't go below `lookups()`,** which counts an awaited request. To allow no more, call `survey.set_budget(survey.lookups())`.
 - **Steps aren't taken back.** If a lower budget allows fewer than were taken, the survey keeps them and walks no further. It has then gone further than one that had that budget from the outset.

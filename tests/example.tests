@@ -20,9 +20,12 @@ fn in_stages(
       survey.answer(id, graph.links[id], traits: if is_on_sale(id) { ["on sale"] } else { [] })
     }
 
-    on_sale = survey.report().ranges?.of_trait("on sale")
+    report = survey.report()
+    on_sale = report.ranges?.of_trait("on sale")
     is_narrow = on_sale is some(range) and range.high - range.low <= 0.05
-    if is_narrow or survey.budget >= ceiling { break }
+
+    // Under a caution, a range may be narrow only because the walkers haven't yet met the trait.
+    if (is_narrow and report.cautions.is_empty()) or survey.budget >= ceiling { break }
     survey.set_budget(min(2 * survey.budget, ceiling))
   }
 
