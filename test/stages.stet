@@ -1,37 +1,50 @@
-// Raises a budget by one lookup at a time, at sizes that the tests don't reach, and prints how long
-// each survey took.
-import graphwalk { Report, Survey }
+// Raises a budget by one lookup at a time, at sizes that the tests don't reach. That has to give
+// the same results as the last budget does at once, in at most three times as long.
+import graphwalk { Ending, Report, Survey }
 import random
 
 data Wrong { what: Text }
 
+data Outcome { asked: List<Int>, ending: Ending?, report: Report<Int> }
+
 // Surveys to the end, and then raises the budget by 1, until it's `last`.
-fn report_from(
-  first: Int,
-  last: Int,
-  starts: [Int],
-  neighbors: fn(Int) -> List<Int>,
-) -> Report<Int> {
-  var survey = Survey<Int>.new(starts, first), rng = random.new(1)
+fn outcome_from(first: Int, last: Int, starts: [Int], neighbors: fn(Int) -> List<Int>) -> Outcome {
+  var survey = Survey<Int>.new(starts, first), rng = random.new(1), asked = List<Int>()
   for budget in first..=last {
     survey.set_budget(budget)
-    while survey.next(n => rng.below(n)) is some(node) { survey.answer(node, neighbors(node)) }
+    while survey.next(n => rng.below(n)) is some(node) {
+      asked.push(node)
+      survey.answer(node, neighbors(node))
+    }
   }
 
-  survey.report()
+  Outcome { asked, ending: survey.ending, report: survey.report() }
 }
 
 fn compare(name: Str, starts: [Int], budget: Int, neighbors: fn(Int) -> List<Int>) {
-  began = Clock.monotonic()
-  at_once = report_from(budget, budget, starts, neighbors)
-  between = Clock.monotonic()
-  if report_from(starts.size, budget, starts, neighbors) != at_once { fail Wrong { what: name } }
-  Console.print("{name}: {between - began} at once, {Clock.monotonic() - between} in stages")
+  // A busy machine may slow one run and not the other, but hardly three times over.
+  for _ in 0..3 {
+    began = Clock.monotonic()
+    expected = outcome_from(budget, budget, starts, neighbors)
+    between = Clock.monotonic()
+    if outcome_from(starts.size, budget, starts, neighbors) != expected {
+      fail Wrong { what: name }
+    }
+
+    (at_once, in_stages) = (between - began, Clock.monotonic() - between)
+    Console.print("{name}: {at_once} at once, {in_stages} in stages")
+    if in_stages <= at_once * 3 { return }
+  }
+
+  fail Wrong { what: "the time for {name}" }
 }
 
 fn related(product: Int, count: Int) -> List<Int> {
   [product + 1, product - 1, 2 * product, product * (count + 1) / 2].map(n => n.floor_mod(count))
 }
+
+// Pages -1 to -50,000 each list the pages next to them.
+fn in_chain(page: Int) -> List<Int> { [page + 1, page - 1].filter(next => -50_000 <= next < 0) }
 
 fn main() {
   starts = [10, 3000, 15_500, 28_200, 41_007, 57_313, 76_544, 91_234]
@@ -42,5 +55,11 @@ fn main() {
     List.filled_by(100_000, i => i + 1)
   } else {
     [0]
+  })
+
+  compare("a separate chain", starts[..7] + [-1], 200_000, node => if node < 0 {
+    in_chain(node)
+  } else {
+    related(node, 100_003)
   })
 }
