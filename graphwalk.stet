@@ -306,6 +306,9 @@ fn Survey.reason_to_end(edit self) -> Ending? {
     result == @true_ending()
   }
 
+  // A stop at a limit doesn't read the whole chart, or many small stages would take quadratic time.
+  claim if @walk.steps < old @next_sweep and result != :explored { Chart<Node>.pieces never called }
+
   // A sweep reads the whole chart, so the gaps between sweeps double.
   if @walk.steps >= @next_sweep {
     @retire_finished_walkers()

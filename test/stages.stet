@@ -62,4 +62,12 @@ fn main() {
   } else {
     related(node, 100_003)
   })
+
+  compare("a chain that hangs from a catalog", [-1] + starts[..3], 60_000, node => {
+    if node < 0 {
+      return in_chain(node) + if node == -1 { [0] } else { [] }
+    }
+
+    related(node, 30_011) + if node == 0 { [-1] } else { [] }
+  })
 }
