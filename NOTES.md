@@ -21,6 +21,7 @@
 14. A caution is listed just when it's true, unless the report has no shares or the graph is explored. Then there are none.
 15. Changing the budget loses nothing that the survey has learned.
 16. The change itself costs no lookups and no random numbers, and moves no estimate or range.
+17. Buying lookups in stages costs me no accuracy, and little time.
 
 ## Other rules that a user would notice
 - A start, a neighbor or a trait that's given twice counts once, and a node's link to itself is ignored.

@@ -71,7 +71,7 @@ fn main() {
 }
 ```
 
-- **Stages cost no accuracy.** The same random numbers give the same requests and final report as if the last budget had been given at the outset. But a range can be narrow by luck, and the more often you look, the likelier you are to stop at such a one. The rates below are for budgets that were fixed beforehand.
+- **Stages cost no accuracy, and little time,** however small they are, though each `report()` reads all that's been learned. The same random numbers give the same requests and final report as if the last budget had been given at the outset. But a range can be narrow by luck, and the more often you look, the likelier you are to stop at such a one. The rates below are for budgets that were fixed beforehand.
 - **Don't stop for a narrow range while there's a caution.** A trait that keeps to a few clusters has a narrow range from 0 until a walker comes upon it, and the starts are seldom joined by then. For the last twentieth of the clusters below, from eight starts, this loop's last range held in 342 surveys of 400. Without waiting for the cautions to go, it holds in under half.
 - **A survey that ended at either limit goes on** if the new budget leaves it both lookups and steps. Its ending is cleared at once, along with any `:step_limit` caution. One that's explored stays so, and a request that awaits its answer still does.
 - **The budget can't go below `lookups()`,** which counts an awaited request. To allow no more, call `survey.set_budget(survey.lookups())`.
@@ -214,7 +214,7 @@ A report without shares has no ranges and no cautions, so these rules are for on
 - That a node's one-way links don't keep the other walkers from walking, that it counts as about one node if most of its links are live or most of the graph has been seen, and that enough budget still explores the graph.
 - That the estimates are near the truth, on graphs with hubs, dense families, one-way links and separate parts, of up to 200 million nodes, and with few walkers or many.
 - That every share is from 0 to 1.
-- That a new budget moves no estimate or range, which failure a refused one gives, and that a survey in stages matches one that had its last budget from the outset (tests/budget.tests, and test/stages.stet with 500,000 stages).
+- That a new budget moves no estimate or range, which failure a refused one gives, and that a survey in stages matches one that had its last budget from the outset, and takes at most three times as long (tests/budget.tests, and test/stages.stet with 500,000 stages).
 - How often the ranges hold the truth, and how wide they are (tests/ranges.tests).
 - That every range has some width until the graph is explored, and that the size's range contains its estimate (tests/range_rules.tests).
 - That an explored graph's shares are exact, and that an estimated size is at least the number of nodes known to be reachable. Both are compared with a plain search after every call, on small generated graphs at every budget (tests/truth.tests).

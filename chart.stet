@@ -233,23 +233,6 @@ fn Chart.piece_from(self, start: Int, start_count: Size, edit is_reached: List<B
   piece
 }
 
-// A node that's still to be looked up, and that a reachable node lists.
-pub fn Chart.unseen_neighbor(self, start_count: Size) -> Node? {
-  require start_count <= @listings.size
-  claim (result is none) == @is_explored(start_count)
-  claim if result is some(node) { @is_neighbor(start_count, node) and not @listings.has(node) }
-
-  pieces = @pieces(start_count)
-  unfinished = try pieces.first_where(piece => not piece.is_complete)
-  for place in unfinished.places {
-    for neighbor in @listings.value_at(place).neighbors {
-      if not @listings.has(neighbor) { return neighbor }
-    }
-  }
-
-  panic("a piece that isn't complete has a neighbor to look up")
-}
-
 // Whether `from` was looked up, and its answer had `to` as a neighbor.
 pub spec fn Chart.has_link(self, from: Node, to: Node) -> Bool {
   @listings.get(from) is some(listing) and listing.neighbors.has(to)
@@ -303,13 +286,6 @@ pub spec fn Chart.joins_all(self, places: [Int]) -> Bool {
 // Whether two-way links join a place to one of the starts, which are the first `start_count`.
 pub spec fn Chart.reaches(self, start_count: Int, place: Int) -> Bool {
   any start in 0..start_count { @joins_places(start, place) }
-}
-
-// Whether a node is listed by one that's joined to a start.
-pub spec fn Chart.is_neighbor(self, start_count: Int, node: Node) -> Bool {
-  any place in 0..@listings.size {
-    @reaches(start_count, place) and @has_link(@listings.key_at(place), node)
-  }
 }
 
 pub spec fn Chart.reached_count(self, start_count: Int) -> Int {

@@ -31,15 +31,3 @@ test "pieces are joined only by two-way links, and are complete once nothing is 
     Piece { places: [1], starts: [1], is_complete: false },
   ]
 }
-
-test "only a reachable node's neighbor counts as unseen" {
-  var chart = Chart<Text>.new()
-  _ = chart.add("alone", [], [])
-  _ = chart.add("start", ["beyond", "joined"], [])
-  _ = chart.add("beyond", ["unknown"], [])
-  _ = chart.add("joined", ["start", "last"], [])
-  expect chart.unseen_neighbor(2) == "last"
-
-  _ = chart.add("last", [], [])
-  expect chart.unseen_neighbor(2) is none
-}

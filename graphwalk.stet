@@ -10,6 +10,7 @@ import ./cautions
 import ./chart { Chart }
 import ./ranges
 import ./regions
+import ./search { Search }
 import ./shares
 import ./tally
 import ./walk { Walk, start_of }
@@ -121,8 +122,8 @@ pub unique type Survey<Node: Key + Copy + Owned> {
   // The step at which to look for complete pieces again.
   next_sweep: Int = 0,
 
-  // What showed that there was more to find, when a limit was last reached.
-  lead: Node? = none,
+  // It shows whether there's more to find, each time that a limit is reached.
+  search: Search,
   request: Request<Node>? = none,
   pub readonly ending: Ending? = none,
 }
@@ -151,7 +152,7 @@ pub unique type Survey<Node: Key + Copy + Owned> {
     @walk.can_move(start) or @chart.is_explored_from(start)
   }
 
-  claim if @lead is some(node) { @chart.is_neighbor(@starts.size, node) }
+  claim @search.is_true_to(@chart) and @search.start_count == @starts.size
 
   // No step is begun past the limit, so the steps only exceed one that was lowered under them.
   claim every method {
@@ -190,7 +191,8 @@ pub fn Survey.new(starts: [Node], budget: Int, options: Options = Options {}) ->
   if budget < distinct.size { fail Problem.budget_too_small(distinct.size) }
 
   walk = Walk.new(distinct.size, options.min_walkers)
-  Survey { budget, options, starts: distinct, chart: Chart.new(), walk }
+  search = Search.new(distinct.size)
+  Survey { budget, options, starts: distinct, chart: Chart.new(), walk, search }
 }
 
 // Sets the total of lookups, which counts those made so far, and with it the limit on steps. A
@@ -318,7 +320,7 @@ fn Survey.reason_to_end(edit self) -> Ending? {
   // A limit is never the reason given for a graph that's been explored. Otherwise it leaves the
   // walkers and the sweeps alone, so that a new budget carries on as if there had been no stop.
   limit = @limit_reached()
-  if limit is not none and not @has_more_to_find() { @retire_finished_walkers() }
+  if limit is not none and not @search.finds_more(@chart) { @retire_finished_walkers() }
   if @walk.choices() == 0 { :explored } else { limit }
 }
 
@@ -331,17 +333,6 @@ fn Survey.limit_reached(self) -> Ending? {
   // It divides, since the product could overflow if the budget is meant as "no limit".
   if @walk.steps / @options.steps_per_lookup >= @budget { return :step_limit }
   none
-}
-
-// It reads the chart only once its last lead has been looked up, or a budget that's raised in many
-// small stages would take quadratic time.
-fn Survey.has_more_to_find(edit self) -> Bool {
-  require @chart.listings.size >= @starts.size
-  claim result == not @is_explored()
-
-  if @lead is some(node) and not @chart.listings.has(node) { return true }
-  @lead = @chart.unseen_neighbor(@starts.size)
-  @lead is not none
 }
 
 // A walker in a complete piece can learn nothing more, and would only use up the others' steps.
@@ -418,6 +409,7 @@ pub fn Survey.answer(edit self, node: Node, neighbors: [Node], traits: [Text] = 
 
   place = @chart.add(node, neighbors, traits)
   proof @chart.reaches_no_fewer(old @chart, min(place, @starts.size), min(place + 1, @starts.size))
+  proof @search.stays_true(old @chart, @chart)
   if request.walker is some(walker) {
     @walk.step(@chart, walker, place, took_lookup: true)
   } else {

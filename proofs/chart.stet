@@ -19,7 +19,7 @@ pub proof fn Chart.joins_one_further(self, from: Node, via: Node, to: Node) {
 }
 
 // What holds at one node, and carries across each two-way link, holds at all that are joined to it.
-proof fn Chart.spreads(self, from: Node, holds: fn(Node) -> Bool) {
+pub proof fn Chart.spreads(self, from: Node, holds: fn(Node) -> Bool) {
   require holds(from)
   require every a: Node {
     every b: Node {
