@@ -1,8 +1,7 @@
 # Notes
 
 ## Open questions about the spec
-- **Should a budget below the lookups already made be accepted?** It's refused, since lookups would then exceed the budget (rule 2). To stop a survey, set its budget to `lookups()`.
-- **Should a budget be refused if the steps already taken are past its limit on steps?** It's accepted, since it covers the lookups, and the survey walks no further. The survey keeps what it has learned, so it has gone further than one that had that budget from the outset.
+None.
 
 ## Rules that must always hold
 1. I'm never asked for the same node twice.
@@ -25,10 +24,10 @@
 
 ## Other rules that a user would notice
 - A start, a neighbor or a trait that's given twice counts once, and a node's link to itself is ignored.
-- The starts are looked up first, in the order given.
+- The starts are looked up first, in the order given. One that doesn't exist counts as a node with no links.
 - A request counts against the budget when it's made, whether or not it's answered.
 - The budget may be changed at any time. The new one is a total, and the limit on steps follows it. A refused budget changes nothing, and nor does the one that the survey already has.
-- A new budget that's too small for the starts is refused as it is for a new survey. One that covers the starts, but not the lookups so far, is refused as already spent.
+- A new budget that's too small for the starts is refused as it is for a new survey. One that covers the starts, but not the lookups so far, is refused as already spent. One that allows fewer steps than were taken is accepted, and the survey walks no further.
 - A survey that ended at its budget or its limit on steps has no ending from the moment that a new budget leaves it both lookups and steps. Otherwise its ending is the first reason that's true of the new budget. One that ended as explored stays so.
 - A new budget never ends a survey by itself: the next call for a request does. An awaited request is still awaited, and its answer finishes the step that it was for, even past a lowered limit.
 - The same random numbers give the same requests, ending and final report as if the last budget had been given at the outset, unless more steps were taken than it allows.
