@@ -65,5 +65,5 @@ pub fn Traps.is_held(self, place: Int, step: Int) -> Bool {
 }
 
 fn Traps.is_stuck(self, place: Int) -> Bool {
-  (@waste.get(place) else 0) >= patience and @net_misses[place] > 0.0
+  (@waste.get(place) else 0) >= patience and @net_misses.get(place) is some(net) and net > 0.0
 }
