@@ -124,7 +124,7 @@ The walkers use frontier sampling, which visits a node in proportion to its link
 - **Many starts need more lookups for a size,** since they all have to be joined first. In a catalog of 100,003 products, a size took about 3,000 lookups from 8 starts, 5,000 from 30, 10,000 from 100 and 16,000 from 300.
 - **Starts may be in parts of the graph that aren't linked.** A part counts by its size once it's fully explored or its walkers have met often. The other parts count by their shares of the walkers that are in them, so a small one may count for far too much. They make one *region*, and each part that counts by its size is a region of its own. The size is withheld, and `repeats` is 0, until all of each region's starts are known to be joined. So one stray start holds it back.
 - **A few dead links do no harm,** even on a home page that every product lists. Each one that's tried costs a lookup. A page can be stuck early on by bad luck, which lists `:stuck`, but it's weighed like any other once most of its links have proved live.
-- **You may start at an index page,** or come upon one. Where a walker finds mostly one-way links, it gets few turns and the others keep off its node. An index with 100,000 dead links, beside seven other starts, takes about 60 of 1,000 lookups. It takes more where the others seldom find anything new, as on a line or in a huge crowd. No link is given up for good, and the size may wait for the index to be joined. If such nodes are common and each walker takes only a few steps, their share tends to be low.
+- **You may start at an index page,** or come upon one. Where a walker finds mostly one-way links, it gets few turns and the others keep off its node. An index with 100,000 dead links, beside seven other starts, takes about 60 of 1,000 lookups. It takes more where the others seldom find anything new, as on a line or in a huge crowd. No link is given up for good, and the size may wait for the index to be joined. The share of such nodes may be too low or too high, as described below.
 
 A survey of 500,000 lookups, with 16 links and one trait each, takes about 4 seconds and 550 MB, apart from the lookups themselves.
 
@@ -215,7 +215,7 @@ A report without shares has no ranges and no cautions, so these rules are for on
 - That the estimates are near the truth, on graphs with hubs, dense families, one-way links and separate parts, of up to 200 million nodes, and with few walkers or many.
 - That every share is from 0 to 1.
 - That a new budget moves no estimate or range, which failure a refused one gives, and that a survey in stages matches one that had its last budget from the outset, and takes at most three times as long (tests/budget.tests, and test/stages.stet with 500,000 stages).
-- How often the ranges hold the truth, and how wide they are (tests/ranges.tests).
+- How often the ranges hold the truth, and how wide they are (tests/ranges.tests), also with dense families, dead links and separate parts, and for the staged example's loop (tests/example.tests).
 - That every range has some width until the graph is explored, and that the size's range contains its estimate (tests/range_rules.tests).
 - That an explored graph's shares are exact, and that an estimated size is at least the number of nodes known to be reachable. Both are compared with a plain search after every call, on small generated graphs at every budget (tests/truth.tests).
 - Which part of a trail is dropped, when a part of the graph is measured by itself, and how the parts are weighed and added up.

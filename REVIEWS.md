@@ -24,7 +24,7 @@ I raised and lowered budgets at random in 30,000 small surveys, with separate pa
 
 The catalogs below are TICKET.md's, and the options are the defaults.
 
-### Bugs, worst first
+### Bugs, worst first, both fixed
 1. **A few dense families make the size far too large, and its whole range lies above the truth, with no caution.**
    - *Input:* A catalog of n products has extra nodes n + j, with j counting from 0. Those come in families of consecutive numbers, whose members all list each other. Where j is a multiple of 10, node n + j and product 10j list each other too. Lists give the catalog or the family first, in order. With `rng = random.new(seed)`, draw eight starts by `rng.below(all nodes)`, and then walk with the same `rng`.
    - *Right answer:* n plus the extra nodes, as an unlimited budget finds. NOTES.md says that from such starts, the range should hold about 95 times in 100. README.md allows that a size among clusters may be ten times too large, but doesn't list this among the places where a range misleads.
@@ -44,6 +44,8 @@ The catalogs below are TICKET.md's, and the options are the defaults.
    - *What it did:* With 100,003 products and a last budget of 200,000, it took 2.3 s at once, and **99 s in raises of 1.** With 500,009 and 600,000, it took 11 s at once, 54 s in raises of 100 and **6 minutes in raises of 10.** I stopped the raises of 1 after 10 minutes. Only the time was wrong.
 
 ### For the owner to decide
+The owner has since settled all of these.
+
 - **Should the staged example stop at any narrow range?** README.md warns that one can be narrow by luck, but for a trait that keeps to a few clusters, that's nearly the only way it stops early. For the last twentieth of README.md's clusters, from eight random starts, 260 of 400 surveys stopped at a narrow range, and **3 of those 260 held the truth.** All but 8 had a caution, which the example prints but doesn't wait out. For the catalog's last twentieth, the final range held in 80% of surveys, against 95% with a fixed budget of 8,000.
 - **Should the mean's range allow for stuck hubs?** README.md says that ranges don't. But few dead links are needed. I added ten category pages to 50,021 products, each with 5,000 leaves, 500 links to products and 250 dead links. The mean's range held in 38 of 100 surveys after 2,000 lookups, and in 68 after 10,000, all with `:stuck`. Without the dead links it held in 92 and 95.
 - **Should a start that doesn't exist count as a node?** It does, since it's answered like one with no links. The catalog of 101, with two such starts, is "exactly 103".
@@ -56,7 +58,7 @@ I found no fault in the calls. In 3,000 small surveys, bad random numbers, calls
 
 The catalogs below are TICKET.md's. Unless I say otherwise, the options are the defaults and the seeds are 0 to 99. Starts are drawn by `rng.below` from `rng = random.new(seed)`, and the walk uses the same `rng`.
 
-### Bugs
+### Bugs, all fixed
 1. **A home page with a few dead links counts as dozens of nodes, so the mean link count is several times too high, with a narrow range.**
    - *Input:* A catalog of n products has a home page, node n, which alone has the trait "home". Each product lists its four neighbors and then the home page. The home page lists every product in order, and then -1 to -d, which don't exist. Start from eight products.
    - *Right answer:* A mean of 6.01 (6.00 with no dead links), and a share of 1/(n + 1) for "home", as exploring the smaller catalog finds. NOTES.md's rule 5 says that a well-linked node counts for no more than any other, and README.md that such a node "counts as about one node". The `:stuck` caution and README.md warn only that its share may be *low*, so a user would take the mean to be too low as well.
@@ -72,6 +74,8 @@ The catalogs below are TICKET.md's. Unless I say otherwise, the options are the 
    | 100,003 | 1,000 | 10,000 | 1,000 | 15.1 | 15.1 | 0 | 100 |
 
 ### For the owner to decide
+The owner has since settled the first of these, and NOTES.md has the rule.
+
 - **Should ranges allow for starts that aren't joined?** README.md says that such parts count by their walkers, but doesn't list that among the places where a range misleads. Beside 100,003 products, I put 25,000 nodes in separate families of five. From 2,000 starts among all the nodes, and 10,000 lookups, the families got 0.12, where they're 0.02 of the reachable nodes. **The range never held,** though with 25,000 lookups it always did. With fifty separate catalogs of 1,009 in place of the families, eight starts and 1,000 lookups, they got 0.37 for 0.03, and it held 3 times. All had `:not_joined`, but so does the plain catalog at 1,000 lookups, where the ranges are good.
 - **Should more lookups make every range far wider when an index is a start?** README.md says that ranges are wide while a region has few starts. I started from seven products and an index that lists all 100,003, of which one lists it back. The range for on sale was 0.07 wide after 1,000 lookups, but **0.47 wide after 10,000 or 30,000,** when every estimate was within 0.01 of the truth. The index's own share, for one node, then had a range as wide. By 80,000 lookups, the median range was narrow again (20 seeds).
 - **Should a generous budget be able to take gigabytes on a small graph?** README.md gives 8 bytes for each step, and the ticket's case 6 uses the largest budget to mean "no limit". With a budget of 5 million, eight starts explored 100,003 products in 0.5 s and 47 MB. With a chain of 1,000 pages hung from product 0, seeds 0 to 2 took **101 s and 3.9 GB,** 51 s and 2.1 GB, and 6 s and 0.3 GB. Seed 0 spent its last 22 s in one call of `next`, after the last lookup. Only the limit on steps bounds this, and the largest budget lifts it.
