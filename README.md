@@ -164,7 +164,7 @@ The catalog is like the example's, with 100,003 products, and the two catalogs h
 - **On a grid or a line,** walkers never get far, so each start tells of just one spot. Give many starts.
 - **With fewer than four starts,** no rate is promised. One start's ranges describe only its own neighborhood, and those from two are very wide.
 - **Under `:not_joined`,** no rate is promised unless your starts really lie in one connected part, and your answers can't yet show whether they do. A small separate part counts by its walkers, which may be far too much, and the ranges don't allow for it. Beside 50,021 products lay 120 separate catalogs of 101. From 40 starts and 8,000 lookups, those islands got 0.18 on average, where they were 0.015 of the reachable nodes, and the range held in 1 survey of 400. Raise the budget until the caution goes, or give fewer starts. With 16,000 lookups, they got 0.015 and it held in 398.
-- **Where most of a node's links are dead,** your answers may not settle its weight, and `:stuck` is listed. The share of such nodes and the mean link count may be too low or too high, and outside their ranges. With 70% of a home page's links dead, beside 100,003 products, the median survey of 1,000 lookups gave a true mean of 8.3 as 54. Leave dead links out of your answers if you can.
+- **Under `:stuck`,** your answers may not settle the weight of a node where most of the links are dead. The share of such nodes and the mean link count may be too low or too high, and outside their ranges. With 70% of a home page's links dead, beside 100,003 products, the median survey of 1,000 lookups gave a true mean of 8.3 as 54. Leave dead links out of your answers if you can.
 
 Ranges are wider than they need be for a trait that's scattered or keeps to hubs, and when nearly all of the graph has been seen. They're also wide while a region has few starts or too few repeats, since its weight is then little more than a guess.
 
