@@ -59,3 +59,6 @@ None.
 - A span of link counts is empty if its low end is above its high end. It takes in every count if it runs from 0 or less and has no top.
 - A region with few starts, starts that aren't joined or too few repeats may be of any size, as far as the shares' ranges go. But if the survey has four or more starts and the region seems smaller than the rest together, it's taken to be no larger than its part of the starts allows, or than its repeats do, up to ten times its estimate.
 - Where trails are short, a share's or the mean's range also reaches as far as the steps that were dropped from them would move it.
+- An index among the starts can make every share's range far wider as lookups are added.
+- Only the limit on steps bounds a survey's time and memory, even on a small graph.
+- The mean's range doesn't allow for one unseen node with very many links, and no caution says so.
