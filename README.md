@@ -41,13 +41,26 @@ fn main() {
   for link in report.one_way_links { Console.print("{link.from} lists {link.to}, but not back") }
 }
 ```
+It prints:
+```text
+on sale: 0.24
+  from 0.22 to 0.27
+links per product: 4.0
+about 10159 products
+  from 8001 to 12898
+```
 
 demo/main.stet surveys a catalog with hubs, and prints the estimates, ranges and cautions beside the truth. Build it with `stet build demo/main.stet -o tmp/demo`.
 
 ## Adding lookups in stages
-`set_budget` sets a new total at any time, and the limit on steps follows it. With the imports and `related` from above, this doubles the budget until a range is narrow enough and there's no caution, or a ceiling is reached. An explored graph has no cautions and its ranges have no width, so it stops then too.
+`set_budget` sets a new total at any time, and the limit on steps follows it. This doubles the budget until a range is narrow enough and there's no caution, or a ceiling is reached. An explored graph has no cautions and its ranges have no width, so it stops then too.
 
 ```stet
+import local/graphwalk { Survey }
+import random
+
+fn related(id: Int) -> List<Int> { [id + 1, id - 1, id * 2, id * 5004].map(n => n.floor_mod(10_007)) }
+
 fn main() {
   ceiling = 8000
   var rng = random.new(1)
@@ -69,6 +82,10 @@ fn main() {
   Console.print("stopped after {survey.lookups()} lookups")
   for caution in survey.report().cautions { Console.print(caution.sentence()) }
 }
+```
+It prints:
+```text
+stopped after 2000 lookups
 ```
 
 - **Stages cost no accuracy, and little time,** however small they are, though each `report()` reads all that's been learned. The same random numbers give the same requests and final report as if the last budget had been given at the outset. But a range can be narrow by luck, and the more often you look, the likelier you are to stop at such a one. The rates below are for budgets that were fixed beforehand.
