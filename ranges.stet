@@ -4,6 +4,7 @@ import ./chart { Chart }
 import ./regions { GraphSize, Region, enough_starts }
 import ./shares { Shares }
 import ./tally { Reading, Tally }
+import ./trails
 import ./walk { Walk }
 
 // A sample with hardly any repeats allows almost any size. Where the starts suggest a smaller one,
@@ -67,7 +68,8 @@ pub fn of<Node: Key + Copy + Owned>(
     sample = region.sample else continue
     nodes = region.node_count()
     factor = region.count.factor
-    dropped = region.warm_up(chart, walk)
+    starts = region.places.filter(place => place < walk.start_count)
+    dropped = trails.sample_of_warm_ups(chart, walk, starts)
     doubts.push(Doubt {
       nodes,
       fewest: max(nodes / factor, F64(region.places.size)),

@@ -3,6 +3,7 @@
 import ./chart { Chart, Piece }
 import ./sample { Count, Sample }
 import ./shares { Shares, Weighted }
+import ./trails
 import ./walk { Walk }
 
 pub data Region {
@@ -38,9 +39,6 @@ const repeats_per_walker_to_stand_alone = 30
 
 // With fewer starts than this, a region's walkers may all have kept to one corner of it.
 pub const enough_starts = 4
-
-// In a longer trail, it hardly matters just where the part that's dropped ends.
-const longest_short_trail = 100
 
 // A piece is a region if it's complete, or if it's evidently cut off from the rest. The others make
 // one region together, since in a large graph, walkers that haven't met are likely just far apart.
@@ -88,7 +86,7 @@ pub fn of<Node: Key + Copy + Owned>(
       continue
     }
 
-    sample = sample_from(chart, walk, piece.starts)
+    sample = trails.sample_from(chart, walk, piece.starts)
     if sample.repeats() >= repeats_per_walker_to_stand_alone * walk.walkers_of(piece.starts).size {
       traps = traps_among(walk, piece.places)
       repeats = sample.repeats()
@@ -127,7 +125,7 @@ fn pooled<Node: Key + Copy + Owned>(
   }
 
   starts = pieces.flat_map(piece => piece.starts)
-  sample = sample_from(chart, walk, starts)
+  sample = trails.sample_from(chart, walk, starts)
   count = sample.count(chart)
   traps = traps_among(walk, places)
   telling = telling_repeats(sample, walk, starts)
@@ -148,7 +146,7 @@ fn pooled<Node: Key + Copy + Owned>(
   // others get their part of the whole sample's count.
   per_visit = count.nodes / F64(max(sample.visit_count(), 1))
   rough_count = pieces.sum(piece => {
-    own = sample_by_quarters(chart, walk, piece.starts)
+    own = trails.sample_by_quarters(chart, walk, piece.starts)
     nodes = own.count(chart).nodes
     if own.repeats() > 0 { return nodes }
     max(nodes, per_visit * F64(own.visit_count()))
@@ -167,78 +165,6 @@ fn traps_among(walk: Walk, places: [Int]) -> Set<Int> {
 fn telling_repeats(sample: Sample, walk: Walk, starts: [Int]) -> Int {
   walkers = walk.walkers_of(starts).size
   if walkers > starts.size and sample.repeats() < walkers { 0 } else { sample.repeats() }
-}
-
-// Makes each quarter of each trail a team, so that even a lone walker has someone to meet. It meets
-// itself too easily for a size to be released on that.
-fn sample_by_quarters<Node: Key + Copy + Owned>(
-  chart: Chart<Node>,
-  walk: Walk,
-  starts: [Int],
-) -> Sample {
-  claim if walk.is_within_reach(chart) {
-    every place, _ in result.visits { chart.reaches(walk.start_count, place) }
-  }
-
-  var sample = Sample.new(damps_hubs: not walk.traps.places.is_empty())
-  for walker in walk.walkers_of(starts) {
-    trail = counted_visits(walk, walker, 10)
-    for quarter in 0..4 {
-      sample.add(chart, trail[trail.size * quarter / 4..trail.size * (quarter + 1) / 4])
-    }
-  }
-
-  sample
-}
-
-// Walkers from one start meet near it however large the graph is, so they make one team. If there's
-// no other start to compare with, each walker is a team, and gets longer to leave the others
-// behind.
-fn sample_from<Node: Key + Copy + Owned>(chart: Chart<Node>, walk: Walk, starts: [Int]) -> Sample {
-  claim if walk.is_within_reach(chart) {
-    every place, _ in result.visits { chart.reaches(walk.start_count, place) }
-  }
-
-  var sample = Sample.new(damps_hubs: not walk.traps.places.is_empty())
-  if starts.size == 1 {
-    for walker in walk.walkers_of(starts) { sample.add(chart, counted_visits(walk, walker, 2)) }
-  } else {
-    for start in starts {
-      walkers = walk.walkers_of([start])
-      sample.add(chart, walkers.flat_map(walker => counted_visits(walk, walker, 10)))
-    }
-  }
-
-  sample
-}
-
-// A trap that walkers came upon stands for unseen nodes like it. One that they were started on
-// stands only for itself, so its visits are left out.
-fn counted_visits(walk: Walk, walker: Int, parts: Int) -> List<Int> {
-  warmed_up(walk.trails[walker], parts).filter(place => not is_trap_start(walk, place))
-}
-
-fn is_trap_start(walk: Walk, place: Int) -> Bool {
-  place < walk.start_count and walk.traps.places.has(place)
-}
-
-// Drops the first of `parts` equal parts of a trail, which says more about where the walker started
-// than about the graph. The start itself is always dropped.
-fn warmed_up(trail: [Int], parts: Int) -> [Int] { trail[trail.size.ceil_div(parts)..] }
-
-// The steps that were dropped from the first tenth of its short trails. Walkers step fastest at
-// hubs, so those are dropped too often, and thousands of such trails skew the shares noticeably.
-pub fn Region.warm_up<Node: Key + Copy + Owned>(self, chart: Chart<Node>, walk: Walk) -> Sample {
-  var dropped = List<Int>()
-  for walker in walk.walkers_of(@places.filter(place => place < walk.start_count)) {
-    trail = walk.trails[walker]
-    if trail.size > longest_short_trail { continue }
-    dropped.extend(trail[1..trail.size - warmed_up(trail, 10).size])
-  }
-
-  var sample = Sample.new()
-  sample.add(chart, dropped.filter(place => not is_trap_start(walk, place)))
-  sample
 }
 
 // A region can't be smaller than the part of it that was seen.
