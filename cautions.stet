@@ -16,13 +16,13 @@ pub fn Caution.sentence(self) -> Text {
 // The cautions for a report that has shares, and whose graph isn't explored.
 pub fn of(regions: [Region], hit_step_limit: Bool, was_stuck: Bool) -> List<Caution> {
   claim result.has(:few_starts) == regions.any(region => region.has_few_starts())
-  claim result.has(:not_joined) == regions.any(region => not region.is_joined)
+  claim result.has(:not_joined) == regions.any(region => not region.is_joined())
   claim result.has(:step_limit) == hit_step_limit and result.has(:stuck) == was_stuck
   claim every at in 1..result.size { Int(result[at - 1]) < Int(result[at]) }
 
   var cautions = List<Caution>()
   if regions.any(region => region.has_few_starts()) { cautions.push(:few_starts) }
-  if regions.any(region => not region.is_joined) { cautions.push(:not_joined) }
+  if regions.any(region => not region.is_joined()) { cautions.push(:not_joined) }
   if hit_step_limit { cautions.push(:step_limit) }
   if was_stuck { cautions.push(:stuck) }
   cautions

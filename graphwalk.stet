@@ -461,7 +461,7 @@ pub fn Survey.report(self) -> Report<Node> {
   // Starts are only taken for joined if they are.
   claim before cautions.of(counted, _, _) {
     every region in counted {
-      if region.is_joined { @chart.joins_all(region.places) }
+      if region.is_joined() { @chart.joins_all(region.places) }
     }
   }
 

@@ -48,7 +48,7 @@ pub fn of<Node: Key + Copy + Owned>(
   nodes_known: Int,
 ) -> Ranges {
   claim identical(result.estimates, estimates)
-  claim result.doubts.is_empty() == regions.all(region => region.sample is none)
+  claim result.doubts.is_empty() == regions.all(region => region.is_explored())
   claim (result.size is none) == (size is :withheld)
   claim if result.size is some(range) {
     (range.high is none)
@@ -59,15 +59,16 @@ pub fn of<Node: Key + Copy + Owned>(
   all_starts = regions.sum(region => region.start_count)
   var weight = 0.0, doubts = List<Doubt>()
   for at, region in regions {
-    invariant doubts.is_empty() == regions[..at].all(done => done.sample is none)
+    invariant doubts.is_empty() == regions[..at].all(done => done.is_explored())
 
     weighted = region.weighted_nodes(chart)
     weight += weighted.sum(node => node.weight)
 
     // There's no doubt about a region that was looked up in full.
-    sample = region.sample else continue
+    measured = region.measured() else continue
+    sample = measured.sample
     nodes = region.node_count()
-    factor = region.count.factor
+    factor = measured.count.factor
     starts = region.places.filter(place => place < walk.start_count)
     dropped = trails.sample_of_warm_ups(chart, walk, starts)
     doubts.push(Doubt {

@@ -1,3 +1,5 @@
+import ./sample { Sample }
+
 // Each node has one link, so every visit has the same weight.
 fn plain_nodes() -> Chart<Int> {
   var chart = Chart<Int>.new()
@@ -47,8 +49,9 @@ test "a complete piece needs no sample, and the unfinished ones share their node
   complete = Piece { places: [1, 4], starts: [1], is_complete: true }
   regions = of(chart, walk, [open_piece([0, 3], [0]), complete, open_piece([2, 5], [2])], 30)
   expect regions.map(region => region.places) == [[1, 4], [0, 3, 2, 5]]
-  expect regions[0].sample is none
-  expect regions[1].sample is some(sample) and sample.visits == Map.of_pairs([(3, 1), (5, 1)])
+  expect regions[0].kind is :explored
+  expect regions[1].kind is :pooled(measured, _)
+    and measured.sample.visits == Map.of_pairs([(3, 1), (5, 1)])
 }
 
 test "until a region's starts are all joined, its repeats count as 0" {
@@ -72,17 +75,13 @@ fn sampled(chart: Chart<Int>, first: Int, repeats: Int, known: Size) -> Region {
   var sample = Sample.new()
   sample.add(chart, List.filled_by(10, i => first + i))
   sample.add(chart, List.filled_by(10, i => first + 10 - repeats + i))
-  Region {
-    places: List.filled_by(known, i => first + i),
-    sample,
-    count: sample.count(chart),
-    repeats,
-  }
+  measured = Measurement { sample, count: sample.count(chart), traps: Set() }
+  Region { places: List.filled_by(known, i => first + i), start_count: 2, kind: :alone(measured) }
 }
 
 // Their sizes are a count of 10, an estimate of 50, and an estimate of 20 where 40 were seen.
 fn three_regions(chart: Chart<Int>) -> List<Region> {
-  counted = Region { places: List.filled_by(10, i => i), sample: none }
+  counted = Region { places: List.filled_by(10, i => i), start_count: 1, kind: :explored }
   [counted, sampled(chart, 100, 2, 18), sampled(chart, 200, 5, 40)]
 }
 
