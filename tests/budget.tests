@@ -1,8 +1,8 @@
 // Changes a survey's budget, and compares it with one that had that budget from the outset.
 import graphwalk { AlreadySpent, Options, Problem, Report, Survey }
 import random
-import ./catalogs { related }
-import ./graphs { Graph, SmallNode, Strand }
+import ./helpers/catalogs { related }
+import ./helpers/graphs { Graph, SmallNode, Strand }
 
 type World = catalog(Int) | line | stored(Graph)
 

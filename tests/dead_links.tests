@@ -1,7 +1,7 @@
 // Surveys catalogs whose best-linked pages have a few dead links.
 import graphwalk { Options }
 import random
-import ./catalogs { draw, index, related, with_missing }
+import ./helpers/catalogs { draw, index, related, with_missing }
 import ./ranges { holds, median, ranges_in, trials, width }
 
 test "a home page with a few dead links doesn't inflate the mean link count" {

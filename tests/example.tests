@@ -1,8 +1,8 @@
 // Runs the loop of README.md's staged example, which programs will copy.
 import graphwalk { Range, Survey }
 import random
-import ./catalogs { draw, related }
-import ./graphs { Graph }
+import ./helpers/catalogs { draw, related }
+import ./helpers/graphs { Graph }
 import ./ranges { ranges_in }
 
 const ceiling = 8000

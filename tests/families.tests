@@ -1,8 +1,8 @@
 // Surveys catalogs with a few dense families, such as the sizes and colors of one product.
 import graphwalk { Report, Survey }
 import random
-import ./catalogs { draw, related }
-import ./graphs { Graph }
+import ./helpers/catalogs { draw, related }
+import ./helpers/graphs { Graph }
 import ./ranges { holds_size, size_holds, trials }
 
 // The extra nodes follow the products. Every tenth one is linked to a product.

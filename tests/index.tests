@@ -1,9 +1,9 @@
 // Surveys catalogs that have an index page, whose links nearly all run one way.
 import graphwalk { Options }
-import ./catalogs { Catalog, draw, index, with_missing }
+import ./helpers/catalogs { IndexedCatalog, draw, index, with_missing }
 
 test "an index that lists every product doesn't take all the shares" {
-  catalog = Catalog { products: 100_003, index_lists: List.filled_by(100_003, i => i) }
+  catalog = IndexedCatalog { products: 100_003, index_lists: List.filled_by(100_003, i => i) }
   seed = each(0..20)
   outcome = catalog.survey([index] + draw(7, 100_003, seed), 1000, seed)
   expect 0.17 <= outcome.share("on sale") <= 0.33 and outcome.share("index") < 0.01
@@ -56,7 +56,7 @@ test "however many one-way links a node has, and however it's met, the others go
   starts = approach.starts + draw(start_count, 10_007, seed)
   outcome = catalog.survey(starts, 2000, seed, Options { min_walkers })
   expect outcome.ending == :budget_spent
-  expect outcome.missing < outcome.lookups / 2 and outcome.missing < outcome.steps / 4
+  expect outcome.missing < outcome.lookups / 2 and outcome.missing < outcome.draws / 4
   expect outcome.share("on sale").is_near(0.25, 0.08)
 }
 
@@ -65,7 +65,7 @@ test "the others go on walking when nearly two thirds of a home page's links are
   seed = each(0..5)
   catalog = with_missing(10_007, 1000 * each(15..22), lists_back_every: 1)
   outcome = catalog.survey(draw(8, 10_007, seed), 2000, seed)
-  expect outcome.missing < outcome.lookups / 2 and outcome.missing < outcome.steps / 4
+  expect outcome.missing < outcome.lookups / 2 and outcome.missing < outcome.draws / 4
 }
 
 test "however a node with many one-way links is met, enough budget explores the graph" (

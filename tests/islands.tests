@@ -1,7 +1,7 @@
 // Surveys a mainland and some much smaller islands, with the starts shared among them in any way.
 import graphwalk { Report, Survey }
 import random
-import ./graphs { Graph, side_by_side }
+import ./helpers/graphs { Graph, side_by_side }
 
 const mainland = 10_000
 

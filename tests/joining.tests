@@ -1,6 +1,6 @@
 // The size waits until all of each region's starts are known to be joined.
 import graphwalk { Options, Report }
-import ./catalogs { survey_apart }
+import ./helpers/catalogs { survey_apart }
 
 fn is_estimated_near(report: Report<Int>, truth: Int) -> Bool {
   report.size is :estimated(nodes) and 1.0 / 1.5 <= nodes / F64(truth) <= 1.5

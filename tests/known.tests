@@ -1,6 +1,6 @@
 // A report says how many nodes are known to be reachable, whether or not it has a size.
 import graphwalk { Survey }
-import ./catalogs { draw, index, related, with_missing }
+import ./helpers/catalogs { draw, index, related, with_missing }
 
 test "each start is known once it's answered" {
   var survey = Survey<Int>.new([1, 2, 50], 3)

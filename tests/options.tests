@@ -1,5 +1,6 @@
+// Each option has the default and the effect that README.md gives.
 import graphwalk { Options, Survey, WalkerCount }
-import ./graphs
+import ./helpers/graphs
 
 // Every start has one link, so the first step has one choice for each walker.
 fn walker_count(take survey: Survey<Int>) -> Int {
@@ -48,14 +49,12 @@ test "min_walkers goes from 2 to 1,000,000" {
 
 test "a million walkers can survey two nodes" {
   set_time_limit(120s)
-  var survey = Survey<Int>.new([0], 5, Options { min_walkers: 1_000_000 })
-  _ = graphs.path(2).answer_all(edit survey, each(0..20))
-  expect survey.report().size == :exact(2)
+  outcome = graphs.path(2).survey([0], 5, each(0..20), Options { min_walkers: 1_000_000 })
+  expect outcome.report.size == :exact(2)
 }
 
 test "any options that their types allow can survey a graph" (options: Options, seed: Int) {
   set_time_limit(120s)
-  var survey = Survey<Int>.new([0, 1, 2], 4, options)
-  _ = graphs.path(4).answer_all(edit survey, seed)
-  expect survey.ending is not none and survey.report().shares is not none
+  outcome = graphs.path(4).survey([0, 1, 2], 4, seed, options)
+  expect outcome.ending is not none and outcome.report.shares is not none
 }

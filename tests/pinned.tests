@@ -1,14 +1,10 @@
 // Pins the exact answers of a few surveys, so that a change that's meant to move none can't.
 import graphwalk { Problem, Report }
 import json { Json }
-import ./catalogs { related }
+import ./helpers/catalogs { product, related }
 import ./helpers/runs { Answer, Outcome, Run }
 
 const eight_starts: List<Int> = [10, 1300, 2500, 3900, 5500, 6800, 8200, 9700]
-
-fn product(node: Int, count: Int) -> Answer<Int> {
-  Answer { neighbors: related(node, count), traits: if node % 4 == 0 { ["on sale"] } else { [] } }
-}
 
 fn pinned<Node: Key + Copy + Owned>(
   starts: [Node],

@@ -1,8 +1,9 @@
 // What's true of the ranges in any report, whatever the graph.
 import graphwalk { Options, Range, Report, Survey }
 import random
-import ./catalogs { draw, index, with_missing }
-import ./graphs { Graph, side_by_side }
+import ./helpers/catalogs { draw, index, with_missing }
+import ./helpers/graphs { Graph, side_by_side }
+import ./helpers/runs { Run }
 
 pub fn check_ranges(report: Report<Int>) {
   expect (report.ranges is none) == (report.shares is none)
@@ -118,13 +119,13 @@ test "a stray start whose walkers haven't moved leaves some doubt" {
 test "asking for ranges changes nothing, and takes no lookups or random numbers" (seed: Int) {
   graph = graphs.with_hubs(300, seed)
   starts = draw(20, 300, seed)
-  var quiet = Survey<Int>.new(starts, 100), asking = Survey<Int>.new(starts, 100)
-  var rng = random.new(seed)
-  for node in graph.answer_all(edit quiet, seed) {
-    expect asking.next(n => rng.below(n)) == node
-    check_ranges(asking.report())
-    asking.answer(node, graph.links[node], graph.traits(node))
+  quiet = graph.survey(starts, 100, seed)
+  var asking = Run<Int>.new(starts, 100, seed)
+  for node in quiet.asked {
+    expect asking.ask() == node
+    check_ranges(asking.survey.report())
+    asking.answer(asked => graph.look_up(asked))
   }
 
-  expect asking.next(n => rng.below(n)) is none and asking.report() == quiet.report()
+  expect asking.ask() is none and asking.outcome() == quiet
 }

@@ -1,8 +1,8 @@
 // Surveys each graph with 100 seeds, and sees how often a range holds the truth and how wide it is.
 import graphwalk { Range, Ranges, Report, SizeRange, Survey }
 import random
-import ./catalogs { draw, index, related, survey_apart, with_missing }
-import ./graphs
+import ./helpers/catalogs { draw, index, related, survey_apart, with_missing }
+import ./helpers/graphs
 import ./range_rules { check_ranges }
 
 const seeds = 100

@@ -1,6 +1,8 @@
+// Which nodes a survey asks for, which calls it refuses, and why it ends.
 import graphwalk { Options, Problem, Survey }
 import random
-import ./graphs { Graph, SmallNode, Strand }
+import ./helpers/graphs { Graph, SmallNode, Strand }
+import ./helpers/runs { Run }
 
 test "a survey needs a start, and a budget that covers each different one" {
   expect Survey<Int>.new([], 10) fails :no_starts
@@ -9,22 +11,19 @@ test "a survey needs a start, and a budget that covers each different one" {
 }
 
 test "the starts are looked up first, and then the budget is spent to the last lookup" {
-  var survey = Survey<Int>.new([900, 5, 900, 70], 200)
-  asked = graphs.with_hubs(1000, 1).answer_all(edit survey, 1)
-  expect asked[..3] == [900, 5, 70]
-  expect asked.size == 200 and Set.of(asked).size == 200
-  expect survey.lookups() == 200 and survey.ending == :budget_spent
-  expect survey.next(_ => 0) is none
+  graph = graphs.with_hubs(1000, 1)
+  var run = Run<Int>.new([900, 5, 900, 70], 200, 1)
+  run.finish(node => graph.look_up(node))
+  expect run.asked[..3] == [900, 5, 70]
+  expect run.asked.size == 200 and Set.of(run.asked).size == 200
+  expect run.survey.lookups() == 200 and run.survey.ending == :budget_spent
+  expect run.survey.next(_ => 0) is none
 }
 
 test "the same random numbers make the same requests, and others make others" {
   graph = graphs.with_hubs(1000, 1)
-  runs = [7, 7, 8].map(seed => {
-    var survey = Survey<Int>.new([0], 50)
-    graph.answer_all(edit survey, seed)
-  })
-
-  expect runs[0] == runs[1] and runs[0] != runs[2]
+  asked = [7, 7, 8].map(seed => graph.survey([0], 50, seed).asked)
+  expect asked[0] == asked[1] and asked[0] != asked[2]
 }
 
 // The requests of plain frontier sampling with eight walkers, up to the first try of a one-way
@@ -57,9 +56,8 @@ test "until a one-way link is tried, the requests are those of plain frontier sa
   var graph = graphs.side_by_side(graphs.with_hubs(500, 1), Graph.new(one_way_count))
   for to in 500..graph.links.size { graph.links[5].push(to) }
 
-  var survey = Survey<Int>.new([499, 250], 102)
   expected = plain_requests(graph, [499, 250], 100, seed)
-  expect graph.answer_all(edit survey, seed)[..expected.size] == expected
+  expect graph.survey([499, 250], 102, seed).asked[..expected.size] == expected
 }
 
 test "a call that's out of turn is refused, and the survey can carry on" {
@@ -105,8 +103,8 @@ test "any graph's requests keep the rules, and its one-way links are reported" (
   seed: Int,
 ) {
   graph = graphs.tangle(strands)
-  var survey = Survey<Int>.new([starts.0, starts.1], 2 + spare)
-  asked = graph.answer_all(edit survey, seed)
+  outcome = graph.survey([starts.0, starts.1], 2 + spare, seed)
+  asked = outcome.asked
   expect asked.size <= 2 + spare and Set.of(asked).size == asked.size
 
   var one_way = List<(Int, Int)>()
@@ -116,8 +114,7 @@ test "any graph's requests keep the rules, and its one-way links are reported" (
     }
   }
 
-  expect survey.report().one_way_links.map(link => (link.from, link.to)).sorted()
-    == one_way.sorted()
+  expect outcome.report.one_way_links.map(link => (link.from, link.to)).sorted() == one_way.sorted()
 }
 
 test "nothing beyond a one-way link is looked up" {
@@ -126,30 +123,26 @@ test "nothing beyond a one-way link is looked up" {
   graph.links[1].push(2)
   graph.join(2, 3)
 
-  var survey = Survey<Int>.new([0], 10)
-  expect graph.answer_all(edit survey, 1) == [0, 1, 2]
-  expect survey.report().one_way_links == [graphwalk.Link { from: 1, to: 2 }]
+  outcome = graph.survey([0], 10, 1)
+  expect outcome.asked == [0, 1, 2]
+  expect outcome.report.one_way_links == [graphwalk.Link { from: 1, to: 2 }]
 }
 
 test "a survey ends once everything is explored, whether the budget is exact or unlimited" {
-  var survey = Survey<Int>.new([0], each(12, Int.max_value()))
-  expect graphs.path(12).answer_all(edit survey, 1).size == 12
-  expect survey.ending == :explored
+  outcome = graphs.path(12).survey([0], each(12, Int.max_value()), 1)
+  expect outcome.asked.size == 12 and outcome.ending == :explored
 }
 
 test "a start with no links is explored at once" {
-  var survey = Survey<Int>.new([0], 10)
-  expect graphs.Graph.new(1).answer_all(edit survey, 1) == [0]
-  expect survey.ending == :explored
+  outcome = Graph.new(1).survey([0], 10, 1)
+  expect outcome.asked == [0] and outcome.ending == :explored
 }
 
 // They have 59 links each against the path's 2, so they would take nearly every step.
 test "walkers in a small, dense piece don't use up the others' steps" {
   var graph = graphs.path(1000)
   graph.add_clique(60)
-  var survey = Survey<Int>.new([500, 1000], 100)
-  _ = graph.answer_all(edit survey, 1)
-  expect survey.ending == :budget_spent
+  expect graph.survey([500, 1000], 100, 1).ending == :budget_spent
 }
 
 test "a problem's message has the number that it's about" {

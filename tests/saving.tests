@@ -1,7 +1,7 @@
 // A report is plain data, which programs may compare, print or save.
 import graphwalk { Report }
 import json { Json }
-import ./graphs
+import ./helpers/graphs
 
 data Saved { report: Report<Int> }
 

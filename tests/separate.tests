@@ -1,7 +1,7 @@
 import graphwalk { Survey }
 import random
-import ./catalogs { draw, related }
-import ./graphs { side_by_side }
+import ./helpers/catalogs { draw, related }
+import ./helpers/graphs { side_by_side }
 import ./ranges { ranges_in }
 
 // The share that goes to the nodes numbered below `size`.

@@ -1,5 +1,6 @@
+// When there are shares, and how near they are to the truth.
 import graphwalk { Report, Shares, Survey }
-import ./graphs { SmallNode, Strand }
+import ./helpers/graphs { SmallNode, Strand }
 
 fn shares_in(report: Report<Int>) -> Shares { report.shares else panic("there are no shares") }
 

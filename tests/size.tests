@@ -1,6 +1,7 @@
+// When a size is withheld, estimated or exact, and how near an estimate is to the truth.
 import graphwalk { Options, Report, Survey }
 import random
-import ./graphs { SmallNode, Strand }
+import ./helpers/graphs { SmallNode, Strand }
 
 fn estimated(report: Report<Int>) -> F64 {
   :estimated(nodes) = report.size else panic("the size wasn't estimated")
@@ -67,9 +68,8 @@ test "with budget to spare, the size is the exact count of reachable nodes" (
 }
 
 test "a crowd of walkers from one start doesn't take its first few steps for the whole graph" {
-  var survey = Survey<Int>.new([9999], 300, Options { min_walkers: 1000 })
-  _ = graphs.with_hubs(10_000, 1).answer_all(edit survey, 1)
-  expect survey.report().size == :withheld
+  outcome = graphs.with_hubs(10_000, 1).survey([9999], 300, 1, Options { min_walkers: 1000 })
+  expect outcome.report.size == :withheld
 }
 
 test "however many walkers set out, a size that's released is near the truth" {

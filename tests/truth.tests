@@ -1,7 +1,7 @@
 // Compares a survey with a plain search of the graph, after every call and at every budget.
 import graphwalk { Caution, Options, Survey }
 import random
-import ./graphs { Graph, SmallNode, Strand }
+import ./helpers/graphs { Graph, SmallNode, Strand }
 import ./range_rules { check_ranges }
 
 // The graph as far as these nodes' answers show it.

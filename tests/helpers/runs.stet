@@ -19,12 +19,19 @@ fn Numbers.below(edit self, n: Int) -> Int {
   }
 }
 
-// A survey, with the nodes and the count of random numbers that it has asked for.
+// A survey, with all that it has asked of its caller.
 pub type Run<Node: Key + Copy + Owned> {
   pub survey: Survey<Node>,
   numbers: Numbers,
   pub readonly asked: List<Node> = [],
   pub readonly draws: Int = 0,
+
+  // How many of the answers had no neighbors, as for a node that doesn't exist.
+  missing: Int = 0,
+}
+
+pub fn Run.new(starts: [Node], budget: Int, seed: Int, options: Options = Options {}) -> Run<Node> {
+  Run<Node>.with_numbers(starts, budget, :seeded(random.new(seed)), options)
 }
 
 pub fn Run.with_numbers(
@@ -50,6 +57,7 @@ pub fn Run.ask(edit self) -> Node? {
 pub fn Run.answer(edit self, look_up: fn(Node) -> Answer<Node>) {
   node = @survey.pending() else panic("nothing was requested")
   found = look_up(node)
+  if found.neighbors.is_empty() { @missing += 1 }
   @survey.answer(node, found.neighbors, found.traits)
 }
 
@@ -72,6 +80,7 @@ pub data Outcome<Node: Key + Copy + Owned> {
   asked: List<Node>,
   draws: Int,
   lookups: Int,
+  missing: Int,
   ending: Ending?,
   report: Report<Node>,
 }
@@ -81,7 +90,25 @@ pub fn Run.outcome(self) -> Outcome<Node> {
     asked: @asked,
     draws: @draws,
     lookups: @survey.lookups(),
+    missing: @missing,
     ending: @survey.ending,
     report: @survey.report(),
   }
+}
+
+// Runs a new survey to its end.
+pub fn survey(
+  starts: [Int],
+  budget: Int,
+  seed: Int,
+  look_up: fn(Int) -> Answer<Int>,
+  options: Options = Options {},
+) -> Outcome<Int> {
+  var run = Run<Int>.new(starts, budget, seed, options)
+  run.finish(look_up)
+  run.outcome()
+}
+
+pub fn Outcome.share(self, name: Str) -> F64 {
+  @report.shares?.of_trait(name) else panic("there are no shares")
 }

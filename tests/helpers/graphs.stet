@@ -1,6 +1,7 @@
-// Graphs whose truth is known, and a caller that surveys them.
-import graphwalk { Report, Survey }
+// Graphs that are stored in full, so that their truth is known.
+import graphwalk { Options, Report }
 import random
+import ./runs { Answer, Outcome }
 
 // Its nodes are the positions in `links`.
 pub data Graph { links: List<List<Int>> }
@@ -90,21 +91,22 @@ pub fn Graph.share(self, name: Str) -> F64 {
   F64(List.filled_by(@links.size, node => Int(@traits(node).has(name))).sum()) / F64(@links.size)
 }
 
-// Answers the survey's requests until it ends, and returns them.
-pub fn Graph.answer_all(self, edit survey: Survey<Int>, seed: Int) -> List<Int> {
-  var rng = random.new(seed), asked = List<Int>()
-  while survey.next(n => rng.below(n)) is some(node) {
-    asked.push(node)
-    survey.answer(node, @links[node], @traits(node))
-  }
+pub fn Graph.look_up(self, node: Int) -> Answer<Int> {
+  Answer { neighbors: @links[node], traits: @traits(node) }
+}
 
-  asked
+pub fn Graph.survey(
+  self,
+  starts: [Int],
+  budget: Int,
+  seed: Int,
+  options: Options = Options {},
+) -> Outcome<Int> {
+  runs.survey(starts, budget, seed, node => @look_up(node), options)
 }
 
 pub fn Graph.report(self, starts: [Int], budget: Int, seed: Int) -> Report<Int> {
-  var survey = Survey<Int>.new(starts, budget)
-  _ = @answer_all(edit survey, seed)
-  survey.report()
+  @survey(starts, budget, seed).report
 }
 
 // The nodes that two-way links join to the starts, found the slow way.
