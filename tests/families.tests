@@ -1,8 +1,9 @@
 // Surveys catalogs with a few dense families, such as the sizes and colors of one product.
-import graphwalk { Report, Survey }
+import graphwalk { Report }
 import random
 import ./helpers/catalogs { draw, related }
 import ./helpers/graphs { Graph }
+import ./helpers/runs { Answer }
 import ./ranges { holds_size, size_holds, trials }
 
 // The extra nodes follow the products. Every tenth one is linked to a product.
@@ -96,10 +97,9 @@ fn check_sizes(budget: Int, graph_for: fn(Int) -> Graph) {
   for seed in 0..100 {
     graph = graph_for(seed)
     truth = graph.links.size
-    var survey = Survey<Int>.new(draw(8, truth, seed), budget), rng = random.new(seed)
-    while survey.next(n => rng.below(n)) is some(node) { survey.answer(node, graph.links[node]) }
-
-    report = survey.report()
+    starts = draw(8, truth, seed)
+    report =
+      runs.survey(starts, budget, seed, node => Answer { neighbors: graph.links[node] }).report
     near += Int(is_within(report, 2.0, truth))
     held += Int(holds_size(report, truth))
   }

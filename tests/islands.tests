@@ -1,7 +1,7 @@
 // Surveys a mainland and some much smaller islands, with the starts shared among them in any way.
-import graphwalk { Report, Survey }
-import random
+import graphwalk { Report }
 import ./helpers/graphs { Graph, side_by_side }
+import ./helpers/runs { Answer, Run }
 
 const mainland = 10_000
 
@@ -29,18 +29,21 @@ fn World.new(mainland_starts: StartCount, islands: [Island]) -> World {
   World { graph, starts }
 }
 
+fn World.look_up(self, node: Int) -> Answer<Int> {
+  Answer {
+    neighbors: @graph.links[node],
+    traits: [if node < mainland { "mainland" } else { "island" }],
+  }
+}
+
 data Stage { report: Report<Int>, are_islands_explored: Bool }
 
 // Reports each time that the lookups have doubled.
 fn World.stages(self, seed: Int) -> List<Stage> {
-  var survey = Survey<Int>.new(@starts, 3200), rng = random.new(seed)
-  var stages = List<Stage>(), unseen = @graph.links.size - mainland
-  while survey.next(n => rng.below(n)) is some(node) {
-    survey.answer(node, @graph.links[node], [if node < mainland { "mainland" } else { "island" }])
-    if node >= mainland { unseen -= 1 }
-    if survey.lookups() == 200 << stages.size {
-      stages.push(Stage { report: survey.report(), are_islands_explored: unseen == 0 })
-    }
+  var run = Run<Int>.new(@starts, 3200, seed), stages = List<Stage>()
+  while run.advance_to(200 << stages.size, node => @look_up(node)) {
+    unseen = @graph.links.size - mainland - run.asked.count(node => node >= mainland)
+    stages.push(Stage { report: run.survey.report(), are_islands_explored: unseen == 0 })
   }
 
   stages

@@ -1,16 +1,16 @@
 // Each option has the default and the effect that README.md gives.
-import graphwalk { Options, Survey, WalkerCount }
+import graphwalk { Options, WalkerCount }
 import ./helpers/graphs
+import ./helpers/runs { Answer, Run }
 
 // Every start has one link, so the first step has one choice for each walker.
-fn walker_count(take survey: Survey<Int>) -> Int {
-  var choices = 0
-  while survey.next(n => {
+fn walker_count(starts: [Int], options: Options = Options {}) -> Int {
+  var run = Run<Int>.with_numbers(starts, 10, :zeros, options), choices = 0
+  expect run.advance_to(Set.of(starts).size, _ => Answer { neighbors: [-1] })
+  _ = run.survey.next(n => {
     choices = n
     0
-  }) is some(node) and choices == 0 {
-    survey.answer(node, [-1])
-  }
+  })
 
   choices
 }
@@ -20,26 +20,20 @@ test "the options' defaults are those in README.md" {
 }
 
 test "by default there are at least 8 walkers, shared equally among the different starts" {
-  expect walker_count(Survey<Int>.new([0], 10)) == 8
-  expect walker_count(Survey<Int>.new([0, 1, 2, 0], 10)) == 9
+  expect walker_count([0]) == 8
+  expect walker_count([0, 1, 2, 0]) == 9
 }
 
 test "the caller can ask for fewer walkers, or for more" {
   min_walkers = each(2, 50)
-  expect walker_count(Survey<Int>.new([0], 10, Options { min_walkers })) == min_walkers
+  expect walker_count([0], Options { min_walkers }) == min_walkers
 }
 
 test "by default, trapped walkers get 100 steps for each lookup in the budget" {
   graph = graphs.path(10)
-  var survey = Survey<Int>.new([0], 7), draws = 0
-  while survey.next(_ => {
-    draws += 1
-    0
-  }) is some(node) {
-    survey.answer(node, graph.links[node])
-  }
-
-  expect survey.ending == :step_limit and draws == 700
+  var run = Run<Int>.with_numbers([0], 7, :zeros)
+  run.finish(node => graph.look_up(node))
+  expect run.survey.ending == :step_limit and run.draws == 700
 }
 
 test "min_walkers goes from 2 to 1,000,000" {

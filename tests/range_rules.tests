@@ -1,6 +1,5 @@
 // What's true of the ranges in any report, whatever the graph.
 import graphwalk { Options, Range, Report, Survey }
-import random
 import ./helpers/catalogs { draw, index, with_missing }
 import ./helpers/graphs { Graph, side_by_side }
 import ./helpers/runs { Run }
@@ -82,16 +81,13 @@ test "the ranges keep their rules at every stage, on graphs of several parts" (
     graph = side_by_side(graph, part.graph())
   }
 
-  var survey = Survey<Int>.new(starts, 2000, Options { min_walkers, min_repeats })
-  var rng = random.new(seed), next_report = 0
-  while survey.next(n => rng.below(n)) is some(node) {
-    survey.answer(node, graph.links[node], graph.traits(node))
-    if survey.lookups() < next_report { continue }
-    next_report = survey.lookups() * 5 / 4
-    check_ranges(survey.report())
+  var run = Run<Int>.new(starts, 2000, seed, Options { min_walkers, min_repeats }), lookups = 1
+  while run.advance_to(lookups, node => graph.look_up(node)) {
+    check_ranges(run.survey.report())
+    lookups += max(lookups / 4, 1)
   }
 
-  check_ranges(survey.report())
+  check_ranges(run.survey.report())
 }
 
 test "the ranges keep their rules beside a large index" {

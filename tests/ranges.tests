@@ -1,17 +1,17 @@
 // Surveys each graph with 100 seeds, and sees how often a range holds the truth and how wide it is.
-import graphwalk { Range, Ranges, Report, SizeRange, Survey }
-import random
+import graphwalk { Range, Ranges, Report, SizeRange }
 import ./helpers/catalogs { draw, index, related, survey_apart, with_missing }
 import ./helpers/graphs
+import ./helpers/runs { Answer }
 import ./range_rules { check_ranges }
 
 const seeds = 100
 
-fn traits_of(product: Int) -> List<Text> {
+fn with_traits(product: Int, take neighbors: List<Int>) -> Answer<Int> {
   var traits: List<Text> = ["product"]
   if product % 4 == 0 { traits.push("on sale") }
   if product < 25_000 { traits.push("garden") }
-  traits
+  Answer { neighbors, traits }
 }
 
 // Reports on surveys of `count` products, from starts that are drawn at random.
@@ -22,12 +22,8 @@ pub fn trials(
   links: fn(Int) -> List<Int>,
 ) -> List<Report<Int>> {
   List.filled_by(seeds, seed => {
-    var survey = Survey<Int>.new(draw(start_count, count, seed), budget), rng = random.new(seed)
-    while survey.next(n => rng.below(n)) is some(node) {
-      survey.answer(node, links(node), traits_of(node))
-    }
-
-    report = survey.report()
+    starts = draw(start_count, count, seed)
+    report = runs.survey(starts, budget, seed, node => with_traits(node, links(node))).report
     check_ranges(report)
     report
   })
@@ -182,12 +178,9 @@ test "nor do two stray starts, whose walkers can't meet" {
 test "many starts on a ring give ranges that hold, even if they're given in order" {
   set_time_limit(120s)
   reports = List.filled_by(seeds, seed => {
-    var survey = Survey<Int>.new(draw(320, 100_000, seed).sorted(), 2000), rng = random.new(seed)
-    while survey.next(n => rng.below(n)) is some(node) {
-      survey.answer(node, [node + 1, node + 99_999].map(n => n % 100_000), traits_of(node))
-    }
-
-    survey.report()
+    runs.survey(draw(320, 100_000, seed).sorted(), 2000, seed, node => {
+      with_traits(node, [node + 1, node + 99_999].map(n => n % 100_000))
+    }).report
   })
 
   expect holds(of_trait(reports, "garden"), 0.25)
@@ -195,13 +188,9 @@ test "many starts on a ring give ranges that hold, even if they're given in orde
 
 test "an endless line, from one start" {
   set_time_limit(120s)
-  var survey = Survey<Int>.new([0], 20_000), rng = random.new(each(0..3))
-  while survey.next(n => rng.below(n)) is some(node) {
-    survey.answer(node, [node - 1, node + 1], traits_of(node))
-  }
-
-  report = survey.report()
-  expect report.cautions == [:few_starts, :step_limit] and report.nodes_known == survey.lookups()
+  outcome = runs.survey([0], 20_000, each(0..3), node => with_traits(node, [node - 1, node + 1]))
+  report = outcome.report
+  expect report.cautions == [:few_starts, :step_limit] and report.nodes_known == outcome.lookups
   expect report.size is :estimated(_)
   expect ranges_in(report).size is some(range)
     and range.low >= F64(report.nodes_known)

@@ -85,15 +85,9 @@ test "a random number outside the range is refused, and costs no lookup" {
 
 test "random numbers that trap the walkers end the survey at its step limit" {
   graph = graphs.path(10)
-  var survey = Survey<Int>.new([0], 10, Options { steps_per_lookup: 3 }), draws = 0
-  while survey.next(_ => {
-    draws += 1
-    0
-  }) is some(node) {
-    survey.answer(node, graph.links[node])
-  }
-
-  expect survey.ending == :step_limit and survey.lookups() == 2 and draws == 30
+  var run = Run<Int>.with_numbers([0], 10, :zeros, Options { steps_per_lookup: 3 })
+  run.finish(node => graph.look_up(node))
+  expect run.survey.ending == :step_limit and run.survey.lookups() == 2 and run.draws == 30
 }
 
 test "any graph's requests keep the rules, and its one-way links are reported" (

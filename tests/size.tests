@@ -1,7 +1,7 @@
 // When a size is withheld, estimated or exact, and how near an estimate is to the truth.
 import graphwalk { Options, Report, Survey }
-import random
 import ./helpers/graphs { SmallNode, Strand }
+import ./helpers/runs { Answer, Run }
 
 fn estimated(report: Report<Int>) -> F64 {
   :estimated(nodes) = report.size else panic("the size wasn't estimated")
@@ -18,15 +18,15 @@ test "the size of a graph with hubs is estimated from a quarter of it, and is ri
 test "the size is withheld exactly until there are enough repeats" {
   graph = graphs.with_hubs(2000, 1)
   min_repeats = each(1, 30)
-  var survey = Survey<Int>.new([5, 1999], 400, Options { min_repeats }), rng = random.new(1)
-  while survey.next(n => rng.below(n)) is some(node) {
-    report = survey.report()
+  var run = Run<Int>.new([5, 1999], 400, 1, Options { min_repeats })
+  while run.ask() is not none {
+    report = run.survey.report()
     expect report.size is not :exact(_)
     expect (report.size is :withheld) == (report.repeats < min_repeats)
-    survey.answer(node, graph.links[node])
+    run.answer(node => Answer { neighbors: graph.links[node] })
   }
 
-  expect survey.report().size is :estimated(_)
+  expect run.survey.report().size is :estimated(_)
 }
 
 test "walkers that only retrace their own steps give no size" {
@@ -77,16 +77,13 @@ test "however many walkers set out, a size that's released is near the truth" {
   min_walkers = each(2, 8, 60, 200, 1000, 5000, 50_000)
   seed = each(0..3)
   starts = List.filled_by(each(1, 2, 5), i => 19_999 - 3000 * i - 700 * seed)
-  var survey = Survey<Int>.new(starts, 12_800, Options { min_walkers })
-  var rng = random.new(seed), next_report = 100
-  while survey.next(n => rng.below(n)) is some(node) {
-    survey.answer(node, graph.links[node])
-    if survey.lookups() < next_report { continue }
-    next_report *= 2
-    if survey.report().size is :estimated(nodes) { expect 0.33 < nodes / 20_000.0 < 3.0 }
+  var run = Run<Int>.new(starts, 12_800, seed, Options { min_walkers }), lookups = 100
+  while run.advance_to(lookups, node => Answer { neighbors: graph.links[node] }) {
+    if run.survey.report().size is :estimated(nodes) { expect 0.33 < nodes / 20_000.0 < 3.0 }
+    lookups *= 2
   }
 
-  if min_walkers <= 1000 { expect survey.report().size is :estimated(_) }
+  if min_walkers <= 1000 { expect run.survey.report().size is :estimated(_) }
 }
 
 test "the size is near the truth where most of every node's links run one way" {

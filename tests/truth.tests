@@ -1,7 +1,7 @@
 // Compares a survey with a plain search of the graph, after every call and at every budget.
 import graphwalk { Caution, Options, Survey }
-import random
 import ./helpers/graphs { Graph, SmallNode, Strand }
+import ./helpers/runs { Run }
 import ./range_rules { check_ranges }
 
 // The graph as far as these nodes' answers show it.
@@ -61,36 +61,32 @@ fn check_report(survey: Survey<Int>, graph: Graph, starts: [Int], answered: [Int
 }
 
 fn check_survey(graph: Graph, starts: [Int], budget: Int, options: Options, seed: Int) {
-  var survey = Survey<Int>.new(starts, budget, Options { ..options, min_repeats: 1 })
-  var rng = random.new(seed), answered = List<Int>(), draws = 0
-  check_report(survey, graph, starts, answered)
-  while survey.next(n => {
-    draws += 1
-    rng.below(n)
-  }) is some(node) {
-    expect survey.ending is none and not is_explored(graph, starts, answered)
-    known_before = survey.report().nodes_known
-    check_report(survey, graph, starts, answered)
-    survey.answer(node, graph.links[node], graph.traits(node))
+  var run = Run<Int>.new(starts, budget, seed, Options { ..options, min_repeats: 1 })
+  var answered = List<Int>()
+  check_report(run.survey, graph, starts, answered)
+  while run.ask() is some(node) {
+    expect run.survey.ending is none and not is_explored(graph, starts, answered)
+    known_before = run.survey.report().nodes_known
+    check_report(run.survey, graph, starts, answered)
+    run.answer(asked => graph.look_up(asked))
     answered.push(node)
-    check_report(survey, graph, starts, answered)
-    expect survey.report().nodes_known >= known_before
+    check_report(run.survey, graph, starts, answered)
+    expect run.survey.report().nodes_known >= known_before
   }
 
-  report = survey.report()
-  check_report(survey, graph, starts, answered)
-  expect draws <= budget * options.steps_per_lookup
+  ended = run.outcome()
+  check_report(run.survey, graph, starts, answered)
+  expect ended.draws <= budget * options.steps_per_lookup
   if is_explored(graph, starts, answered) {
-    expect survey.ending == :explored
+    expect ended.ending == :explored
   } else if answered.size == budget {
-    expect survey.ending == :budget_spent
+    expect ended.ending == :budget_spent
   } else {
-    expect survey.ending == :step_limit and draws == budget * options.steps_per_lookup
+    expect ended.ending == :step_limit and ended.draws == budget * options.steps_per_lookup
   }
 
-  ending = survey.ending
-  expect survey.next(_ => panic("a survey that has ended draws no numbers")) is none
-  expect survey.ending == ending and survey.report() == report
+  expect run.survey.next(_ => panic("a survey that has ended draws no numbers")) is none
+  expect run.outcome() == ended
 }
 
 // With many more strands than nodes, nearly every tangle would be in one piece.

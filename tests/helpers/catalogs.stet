@@ -8,9 +8,14 @@ pub fn related(node: Int, count: Int) -> List<Int> {
   [node + 1, node - 1, 2 * node, node * (count + 1) / 2].map(n => n.floor_mod(count))
 }
 
-// The answer for one product among `count`. Every fourth is on sale.
+// Every fourth node is on sale.
+pub fn sale(node: Int) -> List<Text> {
+  if node % 4 == 0 { ["on sale"] } else { [] }
+}
+
+// The answer for one product among `count`.
 pub fn product(node: Int, count: Int) -> Answer<Int> {
-  Answer { neighbors: related(node, count), traits: if node % 4 == 0 { ["on sale"] } else { [] } }
+  Answer { neighbors: related(node, count), traits: sale(node) }
 }
 
 // Different products, drawn at random from the first `count`.

@@ -5,13 +5,14 @@ import random
 
 pub data Answer<Node: Key + Copy + Owned> { neighbors: List<Node>, traits: List<Text> = [] }
 
-// Where a run's random numbers come from. `lehmer` holds the last value of a generator that's
-// simple enough for a ticket to spell out.
-pub type Numbers = seeded(random.Rng) | lehmer(Int)
+// Where a run's random numbers come from. `zeros` keeps a walker going back and forth. `lehmer`
+// holds the last value of a generator that's simple enough for a ticket to spell out.
+pub type Numbers = seeded(random.Rng) | zeros | lehmer(Int)
 
 fn Numbers.below(edit self, n: Int) -> Int {
   match edit self {
     :seeded(rng) => rng.below(n)
+    :zeros => 0
     :lehmer(x) => {
       x = 48_271 * x % 2_147_483_647
       x % n
