@@ -2,7 +2,8 @@
 import graphwalk { Options }
 import random
 import ./helpers/catalogs { draw, index, related, with_missing }
-import ./ranges { holds, median, ranges_in, trials, width }
+import ./helpers/results { holds, median, median_width, ranges_in, shares_in }
+import ./helpers/trials { mostly_hold }
 
 test "a home page with a few dead links doesn't inflate the mean link count" {
   set_time_limit(600s)
@@ -13,11 +14,11 @@ test "a home page with a few dead links doesn't inflate the mean link count" {
     catalog.survey(draw(8, products, seed), budget, seed, Options { min_walkers }).report
   })
 
-  means = reports.map(report => report.shares?.mean_links() else panic("there are no shares"))
+  means = reports.map(report => shares_in(report).mean_links())
   expect 5.5 <= median(means) <= 6.5
 
   ranges = reports.map(report => ranges_in(report).mean_links())
-  expect holds(ranges, 6.01) and width(ranges) < 1.0
+  expect mostly_hold(ranges, 6.01) and median_width(ranges) < 1.0
 }
 
 const first_page = 50_021
@@ -41,8 +42,8 @@ fn category_links(node: Int) -> List<Int> {
 
 test "the mean's range holds where category pages have a few dead links" {
   set_time_limit(600s)
-  reports = trials(100_031, 8, each(2000, 10_000), node => category_links(node))
-  expect holds(reports.map(report => ranges_in(report).mean_links()), 3.125)
+  reports = trials.reports(100_031, 8, each(2000, 10_000), node => category_links(node))
+  expect mostly_hold(reports.map(report => ranges_in(report).mean_links()), 3.125)
 }
 
 // The budgets go from far too few lookups for a size to plenty.
@@ -63,7 +64,7 @@ test "however a page is met, it counts as about one node if most of its links ar
     near += Int(0.5 < outcome.share("index") * F64(products + 1) < 2.0)
 
     range = ranges_in(outcome.report).mean_links()
-    held += Int(range.low <= F64(4 * products + 2 * live + dead) / F64(products + 1) <= range.high)
+    held += Int(holds(range, F64(4 * products + 2 * live + dead) / F64(products + 1)))
   }
 
   expect near >= 95 and held >= 85

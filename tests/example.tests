@@ -3,7 +3,7 @@ import graphwalk { Range, Survey }
 import random
 import ./helpers/catalogs { draw, related }
 import ./helpers/graphs { Graph }
-import ./ranges { ranges_in }
+import ./helpers/results { holds, ranges_in }
 
 const ceiling = 8000
 
@@ -47,10 +47,7 @@ fn loop_in(file: [u8]) -> List<Text> {
 
 test "the loop that's tested here is README.md's" { expect loop_in(this_file) == loop_in(readme) }
 
-fn holds(survey: Survey<Int>, truth: F64) -> Bool {
-  range = ranges_in(survey.report()).of_trait("on sale")
-  range.low <= truth <= range.high
-}
+fn last_range(survey: Survey<Int>) -> Range { ranges_in(survey.report()).of_trait("on sale") }
 
 test "the example doesn't stop early at a wrong range for a trait that keeps to a few clusters" {
   set_time_limit(600s)
@@ -59,7 +56,7 @@ test "the example doesn't stop early at a wrong range for a trait that keeps to 
   for seed in 0..400 {
     survey = in_stages(graph, id => id >= 95_000, 500, seed)
     expect survey.budget == ceiling or survey.report().cautions == []
-    held += Int(holds(survey, 0.05))
+    held += Int(holds(last_range(survey), 0.05))
   }
 
   expect held >= 320
@@ -80,8 +77,8 @@ test "whatever the trait, the example's last range holds about as often as with 
     (first, extent, gap) = (rng.below(90_000), 1000 + rng.below(9000), 1 + rng.below(2))
     on_sale = Set.of(List.filled_by(extent / gap, i => first + gap * i))
     truth = F64(on_sale.size) / F64(graph.links.size)
-    staged += Int(holds(in_stages(graph, id => on_sale.has(id), 500, seed), truth))
-    at_once += Int(holds(in_stages(graph, id => on_sale.has(id), ceiling, seed), truth))
+    staged += Int(holds(last_range(in_stages(graph, id => on_sale.has(id), 500, seed)), truth))
+    at_once += Int(holds(last_range(in_stages(graph, id => on_sale.has(id), ceiling, seed)), truth))
   }
 
   expect staged >= at_once - 5

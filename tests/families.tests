@@ -1,15 +1,15 @@
 // Surveys catalogs with a few dense families, such as the sizes and colors of one product.
-import graphwalk { Report }
 import random
 import ./helpers/catalogs { draw, related }
 import ./helpers/graphs { Graph }
+import ./helpers/results { holds_size, is_size_within }
 import ./helpers/runs { Answer }
-import ./ranges { holds_size, size_holds, trials }
+import ./helpers/trials { sizes_mostly_hold }
 
 // The extra nodes follow the products. Every tenth one is linked to a product.
-data Catalog { products: Int, extra: Int, family: Size }
+data FamilyCatalog { products: Int, extra: Int, family: Size }
 
-fn Catalog.links(self, node: Int) -> List<Int> {
+fn FamilyCatalog.links(self, node: Int) -> List<Int> {
   if node < @products {
     is_gate = node % 100 == 0 and node / 10 < @extra
     return related(node, @products) + if is_gate { [@products + node / 10] } else { [] }
@@ -20,24 +20,20 @@ fn Catalog.links(self, node: Int) -> List<Int> {
   members + if number % 10 == 0 { [10 * number] } else { [] }
 }
 
-fn is_within(report: Report<Int>, factor: F64, truth: Int) -> Bool {
-  report.size is :estimated(nodes) and 1.0 / factor <= nodes / F64(truth) <= factor
-}
-
 test "a few dense families don't inflate the size of a large catalog" {
   set_time_limit(600s)
-  catalog = Catalog { products: 100_003, extra: 5000, family: each(20, 50, 100) }
-  reports = trials(105_003, 8, 10_000, node => catalog.links(node))
-  expect reports.count(report => is_within(report, 2.0, 105_003)) >= 90
-  expect size_holds(reports, 105_003)
+  catalog = FamilyCatalog { products: 100_003, extra: 5000, family: each(20, 50, 100) }
+  reports = trials.reports(105_003, 8, 10_000, node => catalog.links(node))
+  expect reports.count(report => is_size_within(report, 2.0, 105_003)) >= 90
+  expect sizes_mostly_hold(reports, 105_003)
 }
 
 test "nor that of a small one" {
   set_time_limit(120s)
-  catalog = Catalog { products: 10_007, extra: 1000, family: 100 }
-  reports = trials(11_007, 8, 2000, node => catalog.links(node))
-  expect reports.count(report => is_within(report, 3.0, 11_007)) >= 90
-  expect size_holds(reports, 11_007)
+  catalog = FamilyCatalog { products: 10_007, extra: 1000, family: 100 }
+  reports = trials.reports(11_007, 8, 2000, node => catalog.links(node))
+  expect reports.count(report => is_size_within(report, 3.0, 11_007)) >= 90
+  expect sizes_mostly_hold(reports, 11_007)
 }
 
 // How a family's members are linked to each other.
@@ -100,7 +96,7 @@ fn check_sizes(budget: Int, graph_for: fn(Int) -> Graph) {
     starts = draw(8, truth, seed)
     report =
       runs.survey(starts, budget, seed, node => Answer { neighbors: graph.links[node] }).report
-    near += Int(is_within(report, 2.0, truth))
+    near += Int(is_size_within(report, 2.0, truth))
     held += Int(holds_size(report, truth))
   }
 

@@ -1,7 +1,8 @@
 // Pins the exact answers of a few surveys, so that a change that's meant to move none can't.
-import graphwalk { Problem, Report }
+import graphwalk { Problem, Range, Report }
 import json { Json }
 import ./helpers/catalogs { product, related }
+import ./helpers/results { ranges_in, shares_in, size_range_in }
 import ./helpers/runs { Answer, Outcome, Run }
 
 const eight_starts: List<Int> = [10, 1300, 2500, 3900, 5500, 6800, 8200, 9700]
@@ -18,24 +19,21 @@ fn pinned<Node: Key + Copy + Owned>(
 
 fn plain_catalog() -> Outcome<Int> { pinned(eight_starts, 2000, node => product(node, 10_007)) }
 
-fn rounded(places: Int, estimate: F64, low: F64, high: F64) -> Text {
-  "{estimate.to_fixed(places)}, from {low.to_fixed(places)} to {high.to_fixed(places)}"
+fn rounded(places: Int, estimate: F64, range: Range) -> Text {
+  "{estimate.to_fixed(places)}, from {range.low.to_fixed(places)} to {range.high.to_fixed(places)}"
 }
 
 fn size_in(report: Report<Int>) -> Text? {
   :estimated(nodes) = report.size else return none
-  range = try report.ranges?.size
-  rounded(2, nodes, range.low, try range.high)
+  rounded(2, nodes, try size_range_in(report))
 }
 
-fn share_in(report: Report<Int>, name: Str) -> Text? {
-  range = try report.ranges?.of_trait(name)
-  rounded(6, try report.shares?.of_trait(name), range.low, range.high)
+fn share_in(report: Report<Int>, name: Str) -> Text {
+  rounded(6, shares_in(report).of_trait(name), ranges_in(report).of_trait(name))
 }
 
-fn mean_in(report: Report<Int>) -> Text? {
-  range = try report.ranges?.mean_links()
-  rounded(4, try report.shares?.mean_links(), range.low, range.high)
+fn mean_in(report: Report<Int>) -> Text {
+  rounded(4, shares_in(report).mean_links(), ranges_in(report).mean_links())
 }
 
 test "a catalog" {

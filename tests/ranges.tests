@@ -1,60 +1,16 @@
 // Surveys each graph with 100 seeds, and sees how often a range holds the truth and how wide it is.
-import graphwalk { Range, Ranges, Report, SizeRange }
+import graphwalk { Range, Report, SizeRange }
 import ./helpers/catalogs { draw, index, related, survey_apart, with_missing }
 import ./helpers/graphs
-import ./helpers/runs { Answer }
-import ./range_rules { check_ranges }
-
-const seeds = 100
-
-fn with_traits(product: Int, take neighbors: List<Int>) -> Answer<Int> {
-  var traits: List<Text> = ["product"]
-  if product % 4 == 0 { traits.push("on sale") }
-  if product < 25_000 { traits.push("garden") }
-  Answer { neighbors, traits }
-}
-
-// Reports on surveys of `count` products, from starts that are drawn at random.
-pub fn trials(
-  count: Int,
-  start_count: Size,
-  budget: Int,
-  links: fn(Int) -> List<Int>,
-) -> List<Report<Int>> {
-  List.filled_by(seeds, seed => {
-    starts = draw(start_count, count, seed)
-    report = runs.survey(starts, budget, seed, node => with_traits(node, links(node))).report
-    check_ranges(report)
-    report
-  })
-}
-
-pub fn ranges_in(report: Report<Int>) -> Ranges { report.ranges else panic("there are no ranges") }
-
-pub fn median(numbers: [F64]) -> F64 { numbers.sorted_by(number => number)[numbers.size / 2] }
+import ./helpers/results { median, median_width, ranges_in }
+import ./helpers/runs
+import ./helpers/trials { mostly_hold, seeds, sizes_mostly_hold, with_traits }
 
 fn of_trait(reports: [Report<Int>], name: Str) -> List<Range> {
   reports.map(report => ranges_in(report).of_trait(name))
 }
 
-pub fn holds(ranges: [Range], truth: F64) -> Bool {
-  ranges.count(range => range.low <= truth <= range.high) >= 85
-}
-
-pub fn width(ranges: [Range]) -> F64 { median(ranges.map(range => range.high - range.low)) }
-
 const catalog_on_sale = 25_001.0 / 100_003.0
-
-// A size that's withheld, or whose range has no high end, doesn't count as holding.
-pub fn holds_size(report: Report<Int>, truth: Int) -> Bool {
-  report.ranges?.size is some(range)
-    and range.high is some(high)
-    and range.low <= F64(truth) <= high
-}
-
-pub fn size_holds(reports: [Report<Int>], truth: Int) -> Bool {
-  reports.count(report => holds_size(report, truth)) >= 85
-}
 
 fn size_ratio(reports: [Report<Int>]) -> F64 {
   median(reports.map(report => {
@@ -65,86 +21,90 @@ fn size_ratio(reports: [Report<Int>]) -> F64 {
 
 test "a catalog, after 1,000 lookups" {
   set_time_limit(120s)
-  reports = trials(100_003, 8, 1000, product => related(product, 100_003))
+  reports = trials.reports(100_003, 8, 1000, product => related(product, 100_003))
   for report in reports {
     expect report.size == :withheld and ranges_in(report).size is none
     expect report.nodes_known == 1000
-    expect width([ranges_in(report).mean_links()]) > 0.0
+    expect median_width([ranges_in(report).mean_links()]) > 0.0
   }
 
   on_sale = of_trait(reports, "on sale")
-  expect holds(on_sale, catalog_on_sale) and width(on_sale) <= 0.12
+  expect mostly_hold(on_sale, catalog_on_sale) and median_width(on_sale) <= 0.12
 
   never_met = of_trait(reports, "unheard of")
-  expect never_met.all(range => range.low == 0.0 and range.high > 0.0) and width(never_met) <= 0.02
+  expect never_met.all(range => range.low == 0.0 and range.high > 0.0)
+    and median_width(never_met) <= 0.02
 
   always_met = of_trait(reports, "product")
   expect always_met.all(range => range.low < 1.0 and range.high == 1.0)
-    and width(always_met) <= 0.02
+    and median_width(always_met) <= 0.02
 }
 
 test "a catalog, after 10,000 lookups" {
   set_time_limit(300s)
-  reports = trials(100_003, 8, 10_000, product => related(product, 100_003))
-  expect size_holds(reports, 100_003) and size_ratio(reports) <= 4.0
+  reports = trials.reports(100_003, 8, 10_000, product => related(product, 100_003))
+  expect sizes_mostly_hold(reports, 100_003) and size_ratio(reports) <= 4.0
   expect reports.all(report => report.cautions == [])
 
   on_sale = of_trait(reports, "on sale")
-  expect holds(on_sale, catalog_on_sale) and width(on_sale) <= 0.04
+  expect mostly_hold(on_sale, catalog_on_sale) and median_width(on_sale) <= 0.04
 }
 
 test "tight clusters, after 10,000 lookups" {
   set_time_limit(300s)
   graph = graphs.clustered(500, 1, width: 200, far: 0.01)
-  reports = trials(100_000, 8, 10_000, product => graph.links[product])
-  expect size_holds(reports, 100_000)
+  reports = trials.reports(100_000, 8, 10_000, product => graph.links[product])
+  expect sizes_mostly_hold(reports, 100_000)
 
   on_sale = of_trait(reports, "on sale")
   garden = of_trait(reports, "garden")
-  expect holds(on_sale, 0.25) and holds(garden, 0.25)
-  expect 3.0 * width(on_sale) <= width(garden) <= 0.35
+  expect mostly_hold(on_sale, 0.25) and mostly_hold(garden, 0.25)
+  expect 3.0 * median_width(on_sale) <= median_width(garden) <= 0.35
 }
 
 test "tight clusters, after 1,000 lookups" {
   set_time_limit(120s)
   graph = graphs.clustered(500, 1, width: 200, far: 0.01)
-  expect holds(of_trait(trials(100_000, 8, 1000, product => graph.links[product]), "garden"), 0.25)
+  expect mostly_hold(
+    of_trait(trials.reports(100_000, 8, 1000, product => graph.links[product]), "garden"),
+    0.25,
+  )
 }
 
 test "a graph with hubs" {
   set_time_limit(300s)
   graph = graphs.with_hubs(100_000, 1)
-  reports = trials(100_000, 8, 10_000, product => graph.links[product])
-  expect size_holds(reports, 100_000) and size_ratio(reports) <= 1.7
+  reports = trials.reports(100_000, 8, 10_000, product => graph.links[product])
+  expect sizes_mostly_hold(reports, 100_000) and size_ratio(reports) <= 1.7
 
   few_links = reports.map(report => ranges_in(report).with_links(1, 3))
-  expect holds(few_links, F64(graph.links.count(links => 1 <= links.size <= 3)) / 100_000.0)
-  expect width(few_links) <= 0.04
+  expect mostly_hold(few_links, F64(graph.links.count(links => 1 <= links.size <= 3)) / 100_000.0)
+  expect median_width(few_links) <= 0.04
 
   means = reports.map(report => ranges_in(report).mean_links())
-  expect holds(means, F64(graph.links.sum(links => links.size)) / 100_000.0)
-    and width(means) <= 0.25
+  expect mostly_hold(means, F64(graph.links.sum(links => links.size)) / 100_000.0)
+    and median_width(means) <= 0.25
 }
 
 // The estimates are a little skewed when each walker has taken about ten steps.
 test "a graph with hubs, from thousands of starts" {
   set_time_limit(300s)
   graph = graphs.with_hubs(100_000, 1)
-  reports = trials(100_000, 2000, 25_000, product => graph.links[product])
+  reports = trials.reports(100_000, 2000, 25_000, product => graph.links[product])
   means = reports.map(report => ranges_in(report).mean_links())
-  expect holds(means, F64(graph.links.sum(links => links.size)) / 100_000.0)
-    and width(means) <= 0.25
+  expect mostly_hold(means, F64(graph.links.sum(links => links.size)) / 100_000.0)
+    and median_width(means) <= 0.25
 }
 
 test "two catalogs that aren't linked" {
   set_time_limit(300s)
   parts = [(10_007, 4), (30_011, 4)]
   reports = List.filled_by(seeds, seed => survey_apart(parts, 8000, seed))
-  expect size_holds(reports, 40_018)
+  expect sizes_mostly_hold(reports, 40_018)
   expect reports.all(report => report.cautions == [] and report.groups == 2)
 
   first = of_trait(reports, "first")
-  expect holds(first, 10_007.0 / 40_018.0) and width(first) <= 0.6
+  expect mostly_hold(first, 10_007.0 / 40_018.0) and median_width(first) <= 0.6
   for seed in 0..seeds {
     expect survey_apart(parts, 100, seed).cautions == [:not_joined]
   }
@@ -156,7 +116,7 @@ test "a small catalog beside a large one whose size is still withheld" {
   expect reports.all(report => report.size == :withheld)
 
   first = of_trait(reports, "first")
-  expect holds(first, 1009.0 / 501_018.0) and width(first) <= 0.3
+  expect mostly_hold(first, 1009.0 / 501_018.0) and median_width(first) <= 0.3
 }
 
 test "one stray start among many doesn't leave every share in doubt" {
@@ -165,14 +125,14 @@ test "one stray start among many doesn't leave every share in doubt" {
   expect reports.all(report => report.cautions.has(:few_starts))
 
   first = of_trait(reports, "first")
-  expect holds(first, 503.0 / 10_510.0) and width(first) <= 0.3
+  expect mostly_hold(first, 503.0 / 10_510.0) and median_width(first) <= 0.3
 }
 
 test "nor do two stray starts, whose walkers can't meet" {
   set_time_limit(120s)
   parts = [(503, 1), (503, 1), (10_007, 20)]
   first = of_trait(List.filled_by(seeds, seed => survey_apart(parts, 5500, seed)), "first")
-  expect holds(first, 503.0 / 11_013.0) and width(first) <= 0.6
+  expect mostly_hold(first, 503.0 / 11_013.0) and median_width(first) <= 0.6
 }
 
 test "many starts on a ring give ranges that hold, even if they're given in order" {
@@ -183,7 +143,7 @@ test "many starts on a ring give ranges that hold, even if they're given in orde
     }).report
   })
 
-  expect holds(of_trait(reports, "garden"), 0.25)
+  expect mostly_hold(of_trait(reports, "garden"), 0.25)
 }
 
 test "an endless line, from one start" {
@@ -195,7 +155,7 @@ test "an endless line, from one start" {
   expect ranges_in(report).size is some(range)
     and range.low >= F64(report.nodes_known)
     and range.high is none
-  expect width(of_trait([report], "on sale")) > 0.0
+  expect median_width(of_trait([report], "on sale")) > 0.0
 }
 
 test "a catalog with an index" {
@@ -209,10 +169,10 @@ test "a catalog with an index" {
   }
 
   on_sale = of_trait(outcomes.map(outcome => outcome.report), "on sale")
-  expect holds(on_sale, 25_001.0 / 100_004.0) and width(on_sale) <= 0.12
+  expect mostly_hold(on_sale, 25_001.0 / 100_004.0) and median_width(on_sale) <= 0.12
 
   // The index adds about 1 to the mean, but how much depends on the size, which is withheld.
-  expect holds(outcomes.map(outcome => ranges_in(outcome.report).mean_links()), 5.0)
+  expect mostly_hold(outcomes.map(outcome => ranges_in(outcome.report).mean_links()), 5.0)
 }
 
 test "a graph that's explored" {

@@ -2,11 +2,11 @@ import graphwalk { Survey }
 import random
 import ./helpers/catalogs { draw, related }
 import ./helpers/graphs { side_by_side }
-import ./ranges { ranges_in }
+import ./helpers/results { holds, ranges_in, shares_in }
 
 // The share that goes to the nodes numbered below `size`.
 fn share_of_first(report: graphwalk.Report<Int>, size: Int) -> F64 {
-  shares = report.shares else panic("there are no shares")
+  shares = shares_in(report)
   List.filled_by(size, node => shares.of_trait("node {node}")).sum()
 }
 
@@ -76,10 +76,7 @@ fn Archipelago.survey(self, start_count: Size, budget: Int, seed: Int) -> Verdic
   truth = F64(on_islands) / F64(on_islands + if reached.has(0) { @mainland } else { 0 })
   report = survey.report()
   range = ranges_in(report).of_trait("island")
-  Verdict {
-    holds: range.low <= truth <= range.high,
-    is_joined: not report.cautions.has(:not_joined),
-  }
+  Verdict { holds: holds(range, truth), is_joined: not report.cautions.has(:not_joined) }
 }
 
 test "among many small islands, the range holds or the starts aren't called joined" {

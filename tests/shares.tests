@@ -1,8 +1,7 @@
 // When there are shares, and how near they are to the truth.
-import graphwalk { Report, Shares, Survey }
+import graphwalk { Survey }
 import ./helpers/graphs { SmallNode, Strand }
-
-fn shares_in(report: Report<Int>) -> Shares { report.shares else panic("there are no shares") }
+import ./helpers/results { shares_in }
 
 test "hubs don't pull the shares toward themselves" {
   graph = graphs.with_hubs(10_000, 1)

@@ -1,8 +1,8 @@
 // Compares a survey with a plain search of the graph, after every call and at every budget.
 import graphwalk { Caution, Options, Survey }
+import ./helpers/checks { check_ranges }
 import ./helpers/graphs { Graph, SmallNode, Strand }
 import ./helpers/runs { Run }
-import ./range_rules { check_ranges }
 
 // The graph as far as these nodes' answers show it.
 fn revealed(graph: Graph, answered: [Int]) -> Graph {

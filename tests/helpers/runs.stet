@@ -2,6 +2,7 @@
 // gives the answer for a node.
 import graphwalk { Ending, Options, Report, Survey }
 import random
+import ./results { shares_in }
 
 pub data Answer<Node: Key + Copy + Owned> { neighbors: List<Node>, traits: List<Text> = [] }
 
@@ -110,6 +111,4 @@ pub fn survey(
   run.outcome()
 }
 
-pub fn Outcome.share(self, name: Str) -> F64 {
-  @report.shares?.of_trait(name) else panic("there are no shares")
-}
+pub fn Outcome.share(self, name: Str) -> F64 { shares_in(@report).of_trait(name) }
