@@ -1,6 +1,7 @@
 // A report lists the reasons not to trust it. truth.tests checks them on small graphs too.
 import graphwalk { Caution, Options, Survey }
-import ./helpers/catalogs { draw, index, survey_apart, with_missing }
+import ./helpers/archipelagos { survey_apart }
+import ./helpers/catalogs { draw, index, with_missing }
 
 test "three starts are few, and four aren't" {
   expect survey_apart([(10_007, 3)], 2000, 1).cautions == [:few_starts]

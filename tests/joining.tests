@@ -1,6 +1,6 @@
 // The size waits until all of each region's starts are known to be joined.
 import graphwalk { Options }
-import ./helpers/catalogs { survey_apart }
+import ./helpers/archipelagos { survey_apart }
 import ./helpers/results { is_size_within }
 
 test "fifty starts in a small catalog don't release the size of a large one beside it" {

@@ -1,6 +1,7 @@
 // Surveys each graph with 100 seeds, and sees how often a range holds the truth and how wide it is.
 import graphwalk { Range, Report, SizeRange }
-import ./helpers/catalogs { draw, index, related, survey_apart, with_missing }
+import ./helpers/archipelagos { survey_apart }
+import ./helpers/catalogs { draw, index, related, with_missing }
 import ./helpers/graphs
 import ./helpers/results { median, median_width, ranges_in }
 import ./helpers/runs

@@ -1,5 +1,5 @@
 // Catalogs whose links are worked out when they're asked for, so that they can be huge.
-import graphwalk { Options, Report }
+import graphwalk { Options }
 import random
 import ./runs { Answer, Outcome }
 
@@ -67,27 +67,4 @@ pub fn IndexedCatalog.survey(
   options: Options = Options {},
 ) -> Outcome<Int> {
   runs.survey(starts, budget, seed, node => @look_up(node), options)
-}
-
-const numbers_per_catalog = 1_000_000
-
-// Surveys catalogs that aren't linked to each other. Each part is a size and a number of starts.
-// The products of the first have the trait "first".
-pub fn survey_apart(
-  parts: [(Int, Int)],
-  budget: Int,
-  seed: Int,
-  options: Options = Options {},
-) -> Report<Int> {
-  var starts = List<Int>()
-  for at, (size, start_count) in parts {
-    starts.extend(draw(start_count, size, seed).map(start => at * numbers_per_catalog + start))
-  }
-
-  runs.survey(starts, budget, seed, node => {
-    at = node / numbers_per_catalog
-    links =
-      related(node % numbers_per_catalog, parts[at].0).map(link => at * numbers_per_catalog + link)
-    Answer { neighbors: links, traits: if at == 0 { ["first"] } else { [] } }
-  }, options).report
 }
