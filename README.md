@@ -152,11 +152,11 @@ This is how many surveys in 100 had a range that held the truth, from 400 for ea
 
 | Graph | Starts | Lookups | Every fourth node | First quarter | Last twentieth | 1 to 3 links | Mean links | Size |
 |-|-|-|-|-|-|-|-|-|
-| Catalog | 4 | 1,000 | 100 (0.075) | 98 (0.234) | 93 (0.153) | 99 (0.006) | 100 (0.047) | - |
-| Catalog | 4 | 10,000 | 100 (0.023) | 94 (0.072) | 95 (0.055) | 98 (0.001) | 100 (0.005) | 96 (2.6) |
-| Catalog | 8 | 1,000 | 99 (0.067) | 93 (0.176) | 92 (0.117) | 99 (0.006) | 100 (0.047) | - |
-| Catalog | 8 | 10,000 | 99 (0.021) | 93 (0.059) | 96 (0.041) | 96 (0.001) | 100 (0.005) | 99 (2.1) |
-| Catalog | 2,000 | 25,000 | 100 (0.014) | 98 (0.025) | 95 (0.014) | 98 (0.000) | 100 (0.002) | - |
+| Catalog | 4 | 1,000 | 100 (0.074) | 96 (0.226) | 96 (0.148) | 100 (0.006) | 100 (0.046) | - |
+| Catalog | 4 | 10,000 | 100 (0.024) | 95 (0.078) | 96 (0.052) | 97 (0.001) | 100 (0.005) | 98 (2.7) |
+| Catalog | 8 | 1,000 | 100 (0.067) | 93 (0.176) | 90 (0.111) | 99 (0.006) | 100 (0.047) | - |
+| Catalog | 8 | 10,000 | 99 (0.021) | 96 (0.060) | 94 (0.041) | 96 (0.001) | 100 (0.005) | 98 (2.2) |
+| Catalog | 2,000 | 25,000 | 99 (0.014) | 96 (0.025) | 93 (0.014) | 98 (0.000) | 100 (0.002) | - |
 | Hubs | 4 | 1,000 | 98 (0.104) | 100 (0.085) | 99 (0.061) | 99 (0.100) | 96 (0.585) | - |
 | Hubs | 4 | 10,000 | 99 (0.031) | 99 (0.026) | 98 (0.018) | 100 (0.030) | 96 (0.178) | 98 (1.5) |
 | Hubs | 8 | 1,000 | 97 (0.080) | 98 (0.074) | 97 (0.048) | 100 (0.082) | 94 (0.460) | - |
@@ -167,7 +167,7 @@ This is how many surveys in 100 had a range that held the truth, from 400 for ea
 | Clusters | 8 | 1,000 | 98 (0.066) | 93 (0.536) | 57 (0.138) | 98 (0.006) | 92 (0.273) | - |
 | Clusters | 8 | 10,000 | 100 (0.022) | 96 (0.247) | 93 (0.119) | 96 (0.002) | 97 (0.079) | 99 (8.2) |
 | Clusters | 2,000 | 25,000 | 99 (0.014) | 96 (0.041) | 96 (0.021) | 94 (0.002) | 96 (0.057) | - |
-| Two catalogs | 8, half in each | 8,000 | 100 (0.031) | 100 (0.256) | 98 (0.082) | 99 (0.001) | 100 (0.011) | 98 (2.4) |
+| Two catalogs | 8, half in each | 8,000 | 100 (0.031) | 99 (0.267) | 99 (0.086) | 99 (0.001) | 100 (0.011) | 98 (2.5) |
 | Grid | 4 | 1,000 | 100 (0.080) | 72 (0.844) | 29 (0.007) | 58 (0.056) | 100 (0.054) | - |
 | Grid | 8 | 1,000 | 100 (0.072) | 90 (0.602) | 46 (0.007) | 59 (0.053) | 100 (0.054) | - |
 | Clusters | 8, close together | 1,000 | 100 (0.071) | 70 (0.422) | 44 (0.025) | 94 (0.007) | 94 (0.217) | 0 (4.7) |
@@ -180,7 +180,7 @@ The catalog is like the example's, with 100,003 products, and the two catalogs h
 - **A trait that keeps to a few clusters can be missed altogether.** It then gets the narrow range of one that's scattered and rare. With 1,000 lookups, the range for a twentieth of the clusters held only about half the time. Don't read a range from 0 as proof that such a trait is rare. The same goes for link counts that keep to one place, like a grid's edge.
 - **On a grid or a line,** walkers never get far, so each start tells of just one spot. Give many starts.
 - **With fewer than four starts,** no rate is promised. One start's ranges describe only its own neighborhood, and those from two are very wide.
-- **Under `:not_joined`,** no rate is promised unless your starts really lie in one connected part, and your answers can't yet show whether they do. A small separate part counts by its walkers, which may be far too much, and the ranges don't allow for it. Beside 50,021 products lay 120 separate catalogs of 101. From 40 starts and 8,000 lookups, those islands got 0.18 on average, where they were 0.015 of the reachable nodes, and the range held in 1 survey of 400. Raise the budget until the caution goes, or give fewer starts. With 16,000 lookups, they got 0.015 and it held in 398.
+- **Under `:not_joined`,** no rate is promised unless your starts really lie in one connected part, and your answers can't yet show whether they do. A small separate part counts by its walkers, which may be far too much, and the ranges don't allow for it. Beside 50,021 products lay 120 separate catalogs of 101. From 40 starts and 8,000 lookups, those islands got 0.18 on average, where they were 0.015 of the reachable nodes, and the range held in 1 survey of 400. Raise the budget until the caution goes, or give fewer starts. With 16,000 lookups, they got 0.015 and it held in 397.
 - **Under `:stuck`,** your answers may not settle the weight of a node where most of the links are dead. The share of such nodes and the mean link count may be too low or too high, and outside their ranges. With 70% of a home page's links dead, beside 100,003 products, the median survey of 1,000 lookups gave a true mean of 8.3 as 54. Leave dead links out of your answers if you can.
 
 Ranges are wider than they need be for a trait that's scattered or keeps to hubs, and when nearly all of the graph has been seen. They're also wide while a region has few starts or too few repeats, since its weight is then little more than a guess.

@@ -1,6 +1,9 @@
 // Runs surveys at sizes that the tests don't reach, and prints how long each took.
-import graphwalk { Ending, Report, Survey }
+import graphwalk { Ending, Report }
 import random
+import /tests/helpers/graphs
+import /tests/helpers/results { holds }
+import /tests/helpers/runs { Answer }
 
 const huge = 200_000_000
 const kinds = 5000
@@ -15,16 +18,15 @@ fn run(
   neighbors: fn(Int) -> List<Int>,
 ) -> Report<Int> {
   began = Clock.monotonic()
-  var survey = Survey<Int>.new(starts, budget), rng = random.new(1)
-  while survey.next(n => rng.below(n)) is some(node) {
-    survey.answer(node, neighbors(node), ["kind {node % kinds}"])
-  }
+  outcome = runs.survey(starts, budget, 1, node => {
+    Answer { neighbors: neighbors(node), traits: ["kind {node % kinds}"] }
+  })
 
-  if survey.ending != ending { fail Wrong { what: "the ending of {name}" } }
+  if outcome.ending != ending { fail Wrong { what: "the ending of {name}" } }
 
-  report = survey.report()
-  Console.print("{name}: {survey.lookups()} lookups, {report.size}, {Clock.monotonic() - began}")
-  report
+  took = Clock.monotonic() - began
+  Console.print("{name}: {outcome.lookups} lookups, {outcome.report.size}, {took}")
+  outcome.report
 }
 
 // A graph that's never stored. Each stride links a node to the one that far ahead, half of the
@@ -49,7 +51,7 @@ fn check_ranges(report: Report<Int>) {
   ranges = report.ranges else fail Wrong { what: "no ranges" }
   held = List
     .filled_by(kinds, kind => ranges.of_trait("kind {kind}"))
-    .count(range => range.low <= 1.0 / F64(kinds) <= range.high)
+    .count(range => holds(range, 1.0 / F64(kinds)))
   if held < kinds * 9 / 10 { fail Wrong { what: "the traits' ranges" } }
 
   mean = ranges.mean_links()
@@ -81,12 +83,8 @@ fn main() {
   }
 
   leaves = 100_000
-  star = run("star", [0], Int.max_value(), :explored, node => if node == 0 {
-    List.filled_by(leaves, i => i + 1)
-  } else {
-    [0]
-  })
-
+  spokes = graphs.star(leaves)
+  star = run("star", [0], Int.max_value(), :explored, node => spokes.links[node])
   if star.size != :exact(leaves + 1) { fail Wrong { what: "the star's size" } }
 
   // Node 0 is an index on a ring of 100 nodes, and none of the nodes below 0 exists.

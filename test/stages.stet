@@ -1,24 +1,25 @@
 // Raises a budget by one lookup at a time, at sizes that the tests don't reach. That has to give
 // the same results as the last budget does at once, in at most three times as long.
-import graphwalk { Ending, Report, Survey }
-import random
+import /tests/helpers/catalogs { related }
+import /tests/helpers/graphs
+import /tests/helpers/runs { Answer, Outcome, Run }
 
 data Wrong { what: Text }
 
-data Outcome { asked: List<Int>, ending: Ending?, report: Report<Int> }
-
 // Surveys to the end, and then raises the budget by 1, until it's `last`.
-fn outcome_from(first: Int, last: Int, starts: [Int], neighbors: fn(Int) -> List<Int>) -> Outcome {
-  var survey = Survey<Int>.new(starts, first), rng = random.new(1), asked = List<Int>()
+fn outcome_from(
+  first: Int,
+  last: Int,
+  starts: [Int],
+  neighbors: fn(Int) -> List<Int>,
+) -> Outcome<Int> {
+  var run = Run<Int>.new(starts, first, 1)
   for budget in first..=last {
-    survey.set_budget(budget)
-    while survey.next(n => rng.below(n)) is some(node) {
-      asked.push(node)
-      survey.answer(node, neighbors(node))
-    }
+    run.survey.set_budget(budget)
+    run.finish(node => Answer { neighbors: neighbors(node) })
   }
 
-  Outcome { asked, ending: survey.ending, report: survey.report() }
+  run.outcome()
 }
 
 fn compare(name: Str, starts: [Int], budget: Int, neighbors: fn(Int) -> List<Int>) {
@@ -27,7 +28,7 @@ fn compare(name: Str, starts: [Int], budget: Int, neighbors: fn(Int) -> List<Int
     began = Clock.monotonic()
     expected = outcome_from(budget, budget, starts, neighbors)
     between = Clock.monotonic()
-    if outcome_from(starts.size, budget, starts, neighbors) != expected {
+    if not outcome_from(starts.size, budget, starts, neighbors).matches(expected) {
       fail Wrong { what: name }
     }
 
@@ -39,10 +40,6 @@ fn compare(name: Str, starts: [Int], budget: Int, neighbors: fn(Int) -> List<Int
   fail Wrong { what: "the time for {name}" }
 }
 
-fn related(product: Int, count: Int) -> List<Int> {
-  [product + 1, product - 1, 2 * product, product * (count + 1) / 2].map(n => n.floor_mod(count))
-}
-
 // Pages -1 to -50,000 each list the pages next to them.
 fn in_chain(page: Int) -> List<Int> { [page + 1, page - 1].filter(next => -50_000 <= next < 0) }
 
@@ -51,11 +48,9 @@ fn main() {
   compare("a huge catalog", starts, 500_000, node => related(node, 200_000_001))
   compare("a whole catalog", starts, 100_003, node => related(node, 100_003))
   compare("a line", [0], 50_000, node => [node - 1, node + 1])
-  compare("a star", [0], 100_001, node => if node == 0 {
-    List.filled_by(100_000, i => i + 1)
-  } else {
-    [0]
-  })
+
+  star = graphs.star(100_000)
+  compare("a star", [0], 100_001, node => star.links[node])
 
   compare("a separate chain", starts[..7] + [-1], 200_000, node => if node < 0 {
     in_chain(node)

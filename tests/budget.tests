@@ -22,11 +22,9 @@ fn on_line(budget: Int, seed: Int) -> Run<Int> {
   Run<Int>.new([0], budget, seed, Options { steps_per_lookup: 1 })
 }
 
-// The draws may differ, since a stop at a limit can notice sooner that the graph is explored.
 fn check_match(run: Run<Int>, take from_outset: Run<Int>, look_up: fn(Int) -> Answer<Int>) {
   from_outset.finish(look_up)
-  expect run.asked == from_outset.asked and run.survey.ending == from_outset.survey.ending
-  expect run.survey.report() == from_outset.survey.report()
+  expect run.outcome().matches(from_outset.outcome())
 }
 
 test "a survey whose budget was spent goes on with a higher one" {

@@ -1,7 +1,7 @@
 // Runs the loop of README.md's staged example, which programs will copy.
 import graphwalk { Range, Survey }
 import random
-import ./helpers/catalogs { draw, related }
+import ./helpers/catalogs { draw }
 import ./helpers/graphs { Graph }
 import ./helpers/results { holds, ranges_in }
 
@@ -51,7 +51,7 @@ fn last_range(survey: Survey<Int>) -> Range { ranges_in(survey.report()).of_trai
 
 test "the example doesn't stop early at a wrong range for a trait that keeps to a few clusters" {
   set_time_limit(600s)
-  graph = graphs.clustered(500, 1, width: 200, far: 0.01)
+  graph = graphs.tight_clusters()
   var held = 0
   for seed in 0..400 {
     survey = in_stages(graph, id => id >= 95_000, 500, seed)
@@ -66,9 +66,9 @@ test "the example doesn't stop early at a wrong range for a trait that keeps to 
 test "whatever the trait, the example's last range holds about as often as with no stages" {
   set_time_limit(600s)
   graph = match each(0..3) {
-    0 => Graph { links: List.filled_by(100_003, product => related(product, 100_003)) }
+    0 => graphs.catalog(100_003)
     1 => graphs.with_hubs(100_000, 1)
-    else => graphs.clustered(500, 1, width: 200, far: 0.01)
+    else => graphs.tight_clusters()
   }
 
   var staged = 0, at_once = 0

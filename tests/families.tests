@@ -51,7 +51,7 @@ fn Shape.links(self, member: Int, earlier: Int) -> Bool {
 // From a fiftieth to a third of its nodes are in families, whose sizes and ways out are all drawn.
 fn with_families(shape: Shape, seed: Int) -> Graph {
   products = 10_007
-  var graph = Graph { links: List.filled_by(products, product => related(product, products)) }
+  var graph = graphs.catalog(products)
   var rng = random.stream(seed, 0)
   nodes = products + 200 + rng.below(4800)
   largest = 20 + rng.below(180)

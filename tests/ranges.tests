@@ -53,7 +53,7 @@ test "a catalog, after 10,000 lookups" {
 
 test "tight clusters, after 10,000 lookups" {
   set_time_limit(300s)
-  graph = graphs.clustered(500, 1, width: 200, far: 0.01)
+  graph = graphs.tight_clusters()
   reports = trials.reports(100_000, 8, 10_000, product => graph.links[product])
   expect sizes_mostly_hold(reports, 100_000)
 
@@ -65,7 +65,7 @@ test "tight clusters, after 10,000 lookups" {
 
 test "tight clusters, after 1,000 lookups" {
   set_time_limit(120s)
-  graph = graphs.clustered(500, 1, width: 200, far: 0.01)
+  graph = graphs.tight_clusters()
   expect mostly_hold(
     of_trait(trials.reports(100_000, 8, 1000, product => graph.links[product]), "garden"),
     0.25,

@@ -1,6 +1,7 @@
 // Graphs that are stored in full, so that their truth is known.
 import graphwalk { Options, Report }
 import random
+import ./catalogs { related }
 import ./runs { Answer, Outcome }
 
 // Its nodes are the positions in `links`.
@@ -16,6 +17,27 @@ pub fn Graph.join(edit self, a: Int, b: Int) {
 pub fn path(size: Size) -> Graph {
   var graph = Graph.new(size)
   for node in 1..size { graph.join(node - 1, node) }
+  graph
+}
+
+pub fn catalog(size: Size) -> Graph {
+  Graph { links: List.filled_by(size, product => related(product, size)) }
+}
+
+pub fn grid(side: Size) -> Graph {
+  var graph = Graph.new(side * side)
+  for node in 0..graph.links.size {
+    if node % side < side - 1 { graph.join(node, node + 1) }
+    if node + side < graph.links.size { graph.join(node, node + side) }
+  }
+
+  graph
+}
+
+// Node 0 is linked to each of the others.
+pub fn star(leaves: Size) -> Graph {
+  var graph = Graph.new(leaves + 1)
+  for leaf in 1..=leaves { graph.join(0, leaf) }
   graph
 }
 
@@ -56,6 +78,9 @@ pub fn clustered(clusters: Size, seed: Int, width: Size = 20, far: F64 = 0.05) -
 
   graph
 }
+
+// It has 100,000 nodes in clusters of 200, which one link in 100 leaves.
+pub fn tight_clusters() -> Graph { clustered(500, 1, width: 200, far: 0.01) }
 
 // The first graph's nodes, and then the second's, with no link between them.
 pub fn side_by_side(first: Graph, second: Graph) -> Graph {

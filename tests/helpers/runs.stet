@@ -111,4 +111,10 @@ pub fn survey(
   run.outcome()
 }
 
+// Whether the requests, the ending and the report are the same. The draws may differ, since a stop
+// at a limit can notice sooner that the graph is explored.
+pub fn Outcome.matches(self, other: Outcome<Node>) -> Bool {
+  @asked == other.asked and @ending == other.ending and @report == other.report
+}
+
 pub fn Outcome.share(self, name: Str) -> F64 { shares_in(@report).of_trait(name) }
