@@ -6,6 +6,8 @@
 
 pub module
 
+part steering
+
 import ./cautions
 import ./chart { Chart }
 import ./ranges
@@ -245,7 +247,6 @@ pub fn Survey.next(edit self, random_below: fn(Int) -> Int) -> Node? fails Probl
     @walk.choices() > 0 and not 0 <= number < @walk.choices()
   }
 
-  claim @budget == old @budget
   claim if succeeds and result is some(node) {
     not (old self).has_requested(node)
       and @pending() == node
@@ -268,116 +269,12 @@ pub fn Survey.next(edit self, random_below: fn(Int) -> Int) -> Node? fails Probl
   request.node
 }
 
-fn Survey.next_request(edit self, random_below: fn(Int) -> Int) -> Request<Node>? fails Problem {
-  require @request is none
-  claim (succeeds and result is none) == (@ending is not none)
-  claim if old @ending is not none { @ending == old @ending }
-  claim if succeeds { @ending == @true_ending() }
-
-  if @lookups() < @starts.size {
-    return Request { node: @starts.key_at(@lookups()), walker: none }
-  }
-
-  loop {
-    decreases @step_limit() - @walk.steps
-
-    @ending = @reason_to_end()
-    if @ending is not none { return none }
-
-    choices = @walk.choices()
-    choice = random_below(choices)
-    if not 0 <= choice < choices { fail :bad_random_number(choice) }
-
-    move = @walk.move(@chart, choice) else {
-      @walk.wake(@chart, choice)
-      continue
-    }
-
-    target = @chart.listings.position(move.target)
-      else return Request { node: move.target, walker: move.walker }
-
-    @walk.step(@chart, move.walker, target)
-  }
-}
-
-fn Survey.reason_to_end(edit self) -> Ending? {
-  require @chart.listings.size >= @starts.size, @request is none
-  claim if result is none {
-    @walk.choices() > 0 and @lookups() < @budget and @walk.steps < @step_limit()
-  } else {
-    result == @true_ending()
-  }
-
-  // A stop at a limit doesn't read the whole chart, or many small stages would take quadratic time.
-  claim if @walk.steps < old @next_sweep and result != :explored { Chart<Node>.pieces never called }
-
-  // A sweep reads the whole chart, so the gaps between sweeps double.
-  if @walk.steps >= @next_sweep {
-    @retire_finished_walkers()
-    @next_sweep = 2 * @walk.steps + 1
-  }
-
-  // A limit is never the reason given for a graph that's been explored. Otherwise it leaves the
-  // walkers and the sweeps alone, so that a new budget carries on as if there had been no stop.
-  limit = @limit_reached()
-  if limit is not none and not @search.finds_more(@chart) { @retire_finished_walkers() }
-  if @walk.choices() == 0 { :explored } else { limit }
-}
-
-fn Survey.limit_reached(self) -> Ending? {
-  claim (result == :budget_spent) == (@lookups() == @budget) and result != :explored
-  claim (result is none) == (@lookups() < @budget and @walk.steps < @step_limit())
-
-  if @lookups() >= @budget { return :budget_spent }
-
-  // It divides, since the product could overflow if the budget is meant as "no limit".
-  if @walk.steps / @options.steps_per_lookup >= @budget { return :step_limit }
-  none
-}
-
-// A walker in a complete piece can learn nothing more, and would only use up the others' steps.
-fn Survey.retire_finished_walkers(edit self) {
-  claim if @is_explored() {
-    every walker in 0..@walk.trails.size { not @walk.can_move(walker) }
-  }
-
-  pieces = @chart.pieces(@starts.size)
-  for at, piece in pieces {
-    invariant every start in 0..@starts.size {
-      @walk.can_move(start) or @chart.is_explored_from(start)
-    }
-
-    invariant every walker in 0..@walk.trails.size {
-      every done in pieces[..at] {
-        if done.is_complete and done.starts.has(start_of(walker, @starts.size)) {
-          not @walk.can_move(walker)
-        }
-      }
-    }
-
-    if not piece.is_complete { continue }
-    prove every start in piece.starts {
-      0 <= start < @starts.size and @chart.is_explored_from(start)
-    }
-
-    spec before = @walk
-    walkers = @walk.walkers_of(piece.starts)
-    for count, walker in walkers {
-      invariant every other: Int {
-        @walk.can_move(other) == (before.can_move(other) and not walkers[..count].has(other))
-      }
-
-      @walk.retire(walker)
-    }
-  }
-}
-
 // Gives the neighbors and traits of the node that `next` returned. For a node that turns out not to
 // exist, give no neighbors.
 pub fn Survey.answer(edit self, node: Node, neighbors: [Node], traits: [Text] = []) fails Problem {
   claim succeeds == ((old self).pending() == node)
   claim if fails { identical(self, old self) } else { @pending() is none }
-  claim @budget == old @budget and @lookups() == (old self).lookups()
+  claim @lookups() == (old self).lookups()
   claim if succeeds {
     every to: Node {
       @chart.has_link(node, to) == (to != node and neighbors.has(to))
@@ -415,16 +312,7 @@ pub fn Survey.answer(edit self, node: Node, neighbors: [Node], traits: [Text] = 
   } else {
     proof @chart.reaches_a_start(@starts.size, place)
     proof @chart.lone_node_is_explored(place)
-    walkers = @walk.walkers_of([place])
-    prove every start in 0..@starts.size { walkers.has(start) == (start == place) }
-    for count, walker in walkers {
-      invariant every start in 0..place { @walk.can_move(start) or @chart.is_explored_from(start) }
-      invariant if walkers[..count].has(place) {
-        @walk.can_move(place) or @chart.is_explored_from(place)
-      }
-
-      @walk.visit(@chart, walker, place)
-    }
+    @walk.seat(@chart, place)
   }
 
   @request = none

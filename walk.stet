@@ -74,6 +74,27 @@ pub fn Walk.retire(edit self, walker: Int) {
   @lottery.set(walker, 0)
 }
 
+// Puts a start's walkers on it, once it's been looked up. Its place is its own number.
+pub fn Walk.seat<Node: Key + Copy + Owned>(edit self, chart: Chart<Node>, start: Int) {
+  proved require 0 <= start < @start_count
+  claim if (old self).is_within_reach(chart) and chart.reaches(@start_count, start) {
+    @is_within_reach(chart)
+  }
+
+  claim @can_move(start) == (chart.link_count(start) > 0)
+  claim every other in 0..@start_count {
+    other == start or @can_move(other) == (old self).can_move(other)
+  }
+
+  walkers = @walkers_from(start)
+  prove every other in 0..@start_count { walkers.has(other) == (other == start) }
+  for count, walker in walkers {
+    invariant if walkers[..count].has(start) { @can_move(start) == (chart.link_count(start) > 0) }
+
+    @visit(chart, walker, start)
+  }
+}
+
 // Puts a walker on a node.
 pub fn Walk.visit<Node: Key + Copy + Owned>(
   edit self,

@@ -35,6 +35,12 @@ test "every start gets as many walkers as any other" {
   expect Walk.new(20, 8).walkers_of([19]) == [19]
 }
 
+test "a start's own walkers are seated on it, and no others" {
+  var walk = Walk.new(2, 4)
+  walk.seat(kite(), 1)
+  expect walk.trails == [[], [1], [], [1]] and walk.choices() == 4
+}
+
 test "a walker crosses a two-way link, and stays put at a one-way link" {
   chart = kite()
   var walk = walk_from(chart, [2])
