@@ -6,14 +6,14 @@
 
 pub module
 
-part steering
+part reporting, steering
 
 import ./cautions
-import ./chart { Chart }
+import ./chart { Chart, Piece }
 import ./ranges
-import ./regions
+import ./regions { Region }
 import ./search { Search }
-import ./shares
+import ./shares { Weighted }
 import ./tally
 import ./walk { Walk, start_of }
 
@@ -320,129 +320,35 @@ pub fn Survey.answer(edit self, node: Node, neighbors: [Node], traits: [Text] = 
 
 // Can be called at any time, and takes time in proportion to the links and steps so far.
 pub fn Survey.report(self) -> Report<Node> {
-  claim every link in result.one_way_links { @chart.runs_one_way(link.from, link.to) }
-  claim every from: Node {
-    every to: Node {
-      if @chart.runs_one_way(from, to) { result.one_way_links.has(Link { from, to }) }
-    }
-  }
+  claim @has_true_links(result) and @has_true_counts(result)
+  claim @has_due_size(result) and @has_reachable_shares(result)
+  claim @has_own_ranges(result) and @has_true_cautions(result)
 
-  claim if result.size is :estimated(_) { result.repeats >= @options.min_repeats }
-  claim if result.size is :withheld { result.repeats < @options.min_repeats }
-  claim (result.size is :exact(_)) == @is_explored()
-  claim if result.size is :exact(count) { count == @chart.reached_count(@starts.size) }
-  claim result.groups == @chart.group_count(@starts.size)
-  claim result.nodes_known == @known_count()
-  claim if result.size is :exact(count) { result.nodes_known == count }
-
-  // The cautions are the true ones, once each and in order.
-  claim if result.shares is none or @is_explored() { result.cautions.is_empty() }
-  claim if result.shares is not none and not @is_explored() {
-    result.cautions.has(:step_limit) == (@ending == :step_limit)
-      and result.cautions.has(:stuck) == (@walk.traps.ever_stuck.size > 0)
-  }
-
-  claim every at in 1..result.cautions.size {
-    Int(result.cautions[at - 1]) < Int(result.cautions[at])
-  }
-
-  // Starts are only taken for joined if they are.
-  claim before cautions.of(counted, _, _) {
-    every region in counted {
-      if region.is_joined() { @chart.joins_all(region.places) }
-    }
-  }
-
-  // The ranges go with the report's own estimates, and have nothing in doubt once it's exact.
-  claim (result.ranges is none) == (result.shares is none)
-  claim if result.ranges is some(given) and result.shares is some(found) {
-    identical(given.estimates, found)
-      and (given.size is none) == (result.size is :withheld)
-      and given.doubts.is_empty() == @is_explored()
-  }
-
-  claim if result.ranges is some(given) and given.size is some(range) {
-    (range.high is none) == result.cautions.has(:few_starts)
-      and not (range.low < F64(result.nodes_known))
-  }
-
-  // No size is estimated while any region is in parts that aren't known to be joined.
+  // These are about what the results are made from.
+  claim before regions.total_size(counted, min_repeats) { @can_be_sized(counted, min_repeats) }
   claim if result.size is :estimated(_) { regions.total_size returned :estimated(_) }
-  claim before regions.total_size(counted, min_repeats) {
-    if regions.total_size(counted, min_repeats) is :estimated(_) {
-      every region in counted { @chart.joins_all(region.places) }
-    }
+  claim before shares.of<Node>(_, counted) { @are_reachable(counted) }
+  claim before cautions.of(counted, _, _) { @are_truly_joined(counted) }
+
+  answered = min(@chart.listings.size, @starts.size)
+  pieces = @chart.pieces(answered)
+
+  // A start that's still to be looked up isn't known to be joined to any other, so it adds a group.
+  prove every count in answered..@starts.size + 1 {
+    @chart.group_count(count) == @chart.group_count(answered) + count - answered
   }
 
-  // Only reachable nodes go into the size and the shares.
-  claim before regions.total_size(counted, _) {
-    every region in counted { region.is_within_reach(@chart, @starts.size) }
+  var report = Report {
+    shares: none,
+    size: :withheld,
+    repeats: 0,
+    groups: pieces.size + @starts.size - answered,
+    one_way_links: @chart.one_way_links(),
+    nodes_known: pieces.sum(piece => piece.places.size),
   }
 
-  claim before shares.of<Node>(_, counted) {
-    every node in counted { @chart.reaches(@starts.size, node.place) }
-  }
-
-  // No trait or link count is reported unless a reachable node has it.
-  claim if result.shares is some(found) {
-    every name, _ in found.traits {
-      any place in 0..@chart.listings.size {
-        @chart.reaches(@starts.size, place) and @chart.has_trait(place, name)
-      }
-    }
-  }
-
-  claim if result.shares is some(found) {
-    every row in found.link_counts {
-      any place in 0..@chart.listings.size {
-        @chart.reaches(@starts.size, place) and @chart.link_count(place) == row.links
-      }
-    }
-  }
-
-  one_way_links = @chart.one_way_links()
-  if @chart.listings.size < @starts.size {
-    // A start that's still to be looked up isn't known to be joined to any other.
-    answered = @chart.listings.size
-    found = @chart.pieces(answered)
-    groups = found.size + @starts.size - answered
-
-    // Each further start adds one group.
-    prove every count in answered..@starts.size + 1 {
-      @chart.group_count(count) == @chart.group_count(answered) + count - answered
-    }
-
-    nodes_known = found.sum(piece => piece.places.size)
-    return Report { shares: none, size: :withheld, repeats: 0, groups, one_way_links, nodes_known }
-  }
-
-  pieces = @chart.pieces(@starts.size)
-  reachable = regions.of(@chart, @walk, pieces, @options.min_repeats)
-  size = regions.total_size(reachable, @options.min_repeats)
-
-  nodes_known = pieces.sum(piece => piece.places.size)
-
-  // The starts alone aren't a sample of anything.
-  has_shares = @walk.steps > 0 or size is :exact(_)
-  estimates: Shares? = if has_shares { regions.shares_of(@chart, reachable) } else { none }
-  Report {
-    shares: estimates,
-    size,
-    repeats: regions.fewest_repeats(reachable) else 0,
-    groups: pieces.size,
-    one_way_links,
-    nodes_known,
-    ranges: estimates.map(found => ranges.of(@chart, @walk, reachable, found, size, nodes_known)),
-    cautions: if has_shares and size is not :exact(_) {
-      cautions.of(
-        reachable,
-        @ending == :step_limit,
-        was_stuck: not @walk.traps.ever_stuck.is_empty(),
-      )
-    } else {
-      []
-    },
-  }
+  if answered == @starts.size { @add_estimates(edit report, pieces) }
+  report
 }
 
 // Whether `next` has ever returned this node. It's only for claims.
