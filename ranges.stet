@@ -1,8 +1,8 @@
 // Gives a 95% range for each estimate.
-import ./batches { share_range }
 import ./chart { Chart }
 import ./regions { GraphSize, Region, enough_starts }
 import ./shares { Shares }
+import ./statistics { share_range }
 import ./tally { Reading, Tally }
 import ./trails
 import ./walk { Walk }

@@ -1,7 +1,8 @@
 // Tallies the visits of several teams of walkers, and the repeat encounters between the teams.
-import ./batches { Batches, effective_count, normal_reach, reach }
+import ./batches { Batches }
 import ./chart { Chart }
 import ./shares { Weighted }
+import ./statistics { effective_count, normal_critical_value, t_critical_value }
 
 // Where hubs are damped, that goes for each node with more links than this.
 const most_undamped_links = 20.0
@@ -60,7 +61,7 @@ pub fn Sample.part_beside(self, other: Sample) -> F64 {
   if @visits.is_empty() { 0.0 } else { @inverse_sum / (@inverse_sum + other.inverse_sum) }
 }
 
-// Its nodes are numbered in the order of `visits`.
+// A place's row is its position in `visits`.
 pub fn Sample.batches(self) -> Batches { Batches.new(@teams, @visits) }
 
 // Counts the nodes after Katzir, Liberty and Somekh (2011). Take two visits in different batches,
@@ -72,13 +73,13 @@ pub fn Sample.count<Node: Key + Copy + Owned>(self, chart: Chart<Node>) -> Count
   batched = @batches()
   var matches = List.filled(batched.count, 0.0), all_say = 0.0
   var link_sums = copy matches, inverse_sums = copy matches
-  for node in 0..@visits.size {
-    links = F64(chart.link_count(@visits.key_at(node)))
-    says = @says(chart, batched, node)
+  for row in 0..@visits.size {
+    links = F64(chart.link_count(@visits.key_at(row)))
+    says = @says(chart, batched, row)
     say_here = says.sum()
     all_say += say_here
-    for batch, visits in batched.visits_to(node) {
-      matches[batch] += says[batch] * F64(@visits.value_at(node) - visits)
+    for batch, visits in batched.visits_in(row) {
+      matches[batch] += says[batch] * F64(@visits.value_at(row) - visits)
         + F64(visits) * (say_here - says[batch])
       link_sums[batch] += says[batch] * links
       inverse_sums[batch] += F64(visits) / links
@@ -109,20 +110,20 @@ fn Sample.says<Node: Key + Copy + Owned>(
   self,
   chart: Chart<Node>,
   batched: Batches,
-  node: Int,
+  row: Int,
 ) -> List<F64> {
-  neighbors = chart.listings.value_at(@visits.key_at(node)).neighbors
-  var nearby = copy batched.visits_to(node)
+  neighbors = chart.listings.value_at(@visits.key_at(row)).neighbors
+  var nearby = copy batched.visits_in(row)
   for neighbor in neighbors {
     place = chart.listings.position(neighbor) else continue
     other = @visits.position(place) else continue
-    for batch, visits in batched.visits_to(other) { nearby[batch] += visits }
+    for batch, visits in batched.visits_in(other) { nearby[batch] += visits }
   }
 
   damping = if @damps_hubs { min(most_undamped_links / F64(neighbors.size), 1.0) } else { 1.0 }
   List.filled_by(batched.count, batch => {
     lingering = max(F64(nearby[batch]) / visits_in_passing, 1.0)
-    F64(batched.visits_to(node)[batch]) * (damping / lingering).powi(2)
+    F64(batched.visits_in(row)[batch]) * (damping / lingering).powi(2)
   })
 }
 
@@ -140,13 +141,14 @@ fn disagreement(matches: [F64], ratios: [F64], weights: [F64]) -> F64 {
   }
 
   count = max(effective_count(weights), 3.0)
-  reach(count) * (squares * (count - 1.0) / (count - 2.0)).sqrt()
+  t_critical_value(count) * (squares * (count - 1.0) / (count - 2.0)).sqrt()
 }
 
 // However well the batches agree, the number of repeats is partly luck. Two batches have all their
 // matches in common, so they can't disagree, and get a wide margin for that.
 fn Sample.luck(self, batch_count: Size) -> F64 {
-  (if batch_count < 3 { reach(2.0) } else { normal_reach }) / F64(max(@repeats(), 1)).sqrt()
+  (if batch_count < 3 { t_critical_value(2.0) } else { normal_critical_value })
+    / F64(max(@repeats(), 1)).sqrt()
 }
 
 // Divides `total` among the visited nodes. A node draws visits in proportion to its link count, so

@@ -26,8 +26,8 @@ test "the node count is what going through every pair of visits gives" (teams: L
   sample = sample_of(teams.map(places => places.map(place => Int(place))))
   batched = sample.batches()
   var visits = List<(Int, Int)>()
-  for node, place in sample.visits.keys() {
-    for batch, count in batched.visits_to(node) { visits.grow_by(count, (batch, place)) }
+  for row, place in sample.visits.keys() {
+    for batch, count in batched.visits_in(row) { visits.grow_by(count, (batch, place)) }
   }
 
   var ratios = 0.0, matches = 0.0, all_say = 0.0

@@ -1,8 +1,9 @@
 // Adds up a region's weighted visits batch by batch, and from that says how far its shares may be
 // off.
-import ./batches { Batches, effective_count, normal_reach, reach, share_range }
+import ./batches { Batches }
 import ./chart { Chart }
 import ./shares { Weighted }
+import ./statistics { effective_count, normal_critical_value, t_critical_value, share_range }
 
 // A result for one region, and the ends of its 95% range.
 internal data Reading { value: F64, low: F64, high: F64 }
@@ -17,7 +18,7 @@ pub data Tally {
   effective_nodes: F64,
 }
 
-// `nodes` are the visited ones, in the order that the batches have them.
+// `nodes` are the visited ones, in the order of the batches' rows.
 pub fn of<Node: Key + Copy + Owned>(
   chart: Chart<Node>,
   nodes: [Weighted],
@@ -26,8 +27,8 @@ pub fn of<Node: Key + Copy + Owned>(
   zeros = List.filled(batched.count, 0.0)
   effective_nodes = effective_count(nodes.map(node => node.weight))
   var tally = Tally { weights: zeros, effective_nodes }
-  for at, node in nodes {
-    visits = batched.visits_to(at)
+  for row, node in nodes {
+    visits = batched.visits_in(row)
     per_visit = node.weight / F64(visits.sum())
     add(edit tally.weights, visits, per_visit)
     links = chart.link_count(node.place)
@@ -84,7 +85,7 @@ fn Tally.share(self, parts: [F64]) -> Reading {
 
   var count = @effective_nodes
   if 0.0 < value < 1.0 {
-    count = min(count, value * (1.0 - value) * (normal_reach / margin).powi(2))
+    count = min(count, value * (1.0 - value) * (normal_critical_value / margin).powi(2))
   }
 
   (low, high) = share_range(value, count)
@@ -104,5 +105,5 @@ fn Tally.margin(self, parts: [F64]) -> F64? {
     squares += ((part - value * @weights[batch]) / total).powi(2)
   }
 
-  reach(count) * (squares * count / (count - 1.0)).sqrt()
+  t_critical_value(count) * (squares * count / (count - 1.0)).sqrt()
 }
