@@ -1,6 +1,7 @@
 // What the walkers have found out about a region that isn't explored.
 import ./chart { Chart }
-import ./sample { Count, Sample }
+import ./counting { Count }
+import ./sample { Sample }
 import ./shares { Weighted }
 import ./walk { Walk }
 
@@ -24,7 +25,7 @@ pub fn of<Node: Key + Copy + Owned>(
   claim identical(result.sample, old sample)
   claim every place in result.traps { places.has(place) }
 
-  count = sample.count(chart)
+  count = counting.of(chart, sample)
   traps = Set.of(places.filter(place => walk.traps.places.has(place)))
   Measurement { sample, count, traps }
 }

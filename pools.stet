@@ -1,6 +1,7 @@
 // Says how far to go by the sample of a pooled region, whose pieces may or may not be parts of one
 // whole.
 import ./chart { Chart, Piece }
+import ./counting
 import ./measurement { Measurement }
 import ./sample { Sample }
 import ./trails
@@ -63,7 +64,7 @@ fn rough_count<Node: Key + Copy + Owned>(
   per_visit = measured.count.nodes / F64(max(measured.sample.visit_count(), 1))
   pieces.sum(piece => {
     own = trails.sample_by_quarters(chart, walk, piece.starts)
-    nodes = own.count(chart).nodes
+    nodes = counting.of(chart, own).nodes
     if own.repeats() > 0 { return nodes }
     max(nodes, per_visit * F64(own.visit_count()))
   })

@@ -1,3 +1,4 @@
+import ./counting
 import ./sample { Sample }
 
 // Each node has one link, so every visit has the same weight.
@@ -75,7 +76,7 @@ fn sampled(chart: Chart<Int>, first: Int, repeats: Int, known: Size) -> Region {
   var sample = Sample.new()
   sample.add(chart, List.filled_by(10, i => first + i))
   sample.add(chart, List.filled_by(10, i => first + 10 - repeats + i))
-  measured = Measurement { sample, count: sample.count(chart), traps: Set() }
+  measured = Measurement { sample, count: counting.of(chart, sample), traps: Set() }
   Region { places: List.filled_by(known, i => first + i), start_count: 2, kind: :alone(measured) }
 }
 
