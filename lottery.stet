@@ -2,27 +2,28 @@
 // holds and finding a ticket's holder both take logarithmic time.
 
 pub type Lottery {
-  pub readonly held: List<Size>,
+  pub readonly holdings: List<Size>,
 
-  // A Fenwick tree: sums[i - 1] totals the `lowest_bit(i)` holdings that end with held[i - 1].
+  // A Fenwick tree: sums[i - 1] totals the last `lowest_bit(i)` items of holdings[..i].
   sums: List<Int>,
   pub readonly total: Int,
 }
-  claim @total == @held.sum()
+  claim @total == @holdings.sum()
 
 // A ticket's holder, and which of their own tickets it is, counting from 0.
 pub data Winner { holder: Int, offset: Int }
 
 // Nobody holds a ticket at first.
 pub fn Lottery.new(holders: Size) -> Lottery {
-  Lottery { held: List.filled(holders, 0), sums: List.filled(holders, 0), total: 0 }
+  Lottery { holdings: List.filled(holders, 0), sums: List.filled(holders, 0), total: 0 }
 }
 
 pub fn Lottery.set(edit self, holder: Int, tickets: Size) {
-  claim 0 <= holder < (old @held).size and @held == (old @held).with_item_at(holder, tickets)
+  claim 0 <= holder < (old @holdings).size
+    and @holdings == (old @holdings).with_item_at(holder, tickets)
 
-  change = tickets - @held[holder]
-  @held[holder] = tickets
+  change = tickets - @holdings[holder]
+  @holdings[holder] = tickets
   @total += change
 
   var end = holder + 1

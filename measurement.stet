@@ -26,7 +26,7 @@ pub fn of<Node: Key + Copy + Owned>(
   claim every place in result.traps { places.has(place) }
 
   count = counting.of(chart, sample)
-  traps = Set.of(places.filter(place => walk.traps.places.has(place)))
+  traps = Set.of(places.filter(place => walk.traps.is_trap(place)))
   Measurement { sample, count, traps }
 }
 

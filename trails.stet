@@ -82,7 +82,7 @@ pub fn sample_of_warm_ups<Node: Key + Copy + Owned>(
   sample
 }
 
-fn empty_sample(walk: Walk) -> Sample { Sample.new(damps_hubs: not walk.traps.places.is_empty()) }
+fn empty_sample(walk: Walk) -> Sample { Sample.new(damps_hubs: walk.traps.has_any_trap()) }
 
 fn counted_visits(walk: Walk, walker: Int, warm_up: WarmUp) -> List<Int> {
   without_trap_starts(walk, after_warm_up(walk.trails[walker], warm_up))
@@ -91,7 +91,7 @@ fn counted_visits(walk: Walk, walker: Int, warm_up: WarmUp) -> List<Int> {
 // A trap that walkers came upon stands for unseen nodes like it. One that they were started on
 // stands only for itself, so its visits are left out.
 fn without_trap_starts(walk: Walk, visits: [Int]) -> List<Int> {
-  visits.filter(place => not (place < walk.start_count and walk.traps.places.has(place)))
+  visits.filter(place => not (place < walk.start_count and walk.traps.is_trap(place)))
 }
 
 // It rounds up, so that the start is always in the warm-up.

@@ -1,8 +1,8 @@
-test "the more links a node has, the fewer misses in a row make it a trap" {
+test "the more links a node has, the fewer misses in a row make it stuck" {
   (links, misses) = each((10, 250), (50, 50), (2499, 2), (2500, 1))
   var traps = Traps.new()
   for miss in 1..=misses + 1 { expect traps.miss(7, links, miss, false) == (miss == misses) }
-  expect traps.places.keys() == [7]
+  expect traps.trap_places.keys() == [7]
 }
 
 test "misses aren't in a row if a walker has left in between" {
@@ -31,11 +31,30 @@ test "a node is a trap until its exits make up for its misses, and again once it
   var traps = Traps.new()
   for step in 0..3 { _ = traps.miss(7, 2500, step, true) }
   traps.leave(7)
-  expect traps.places.has(7)
+  expect traps.is_trap(7)
 
   traps.leave(7)
-  expect not traps.places.has(7) and traps.ever_stuck.has(7)
+  expect not traps.is_trap(7) and traps.ever_stuck.has(7)
 
   _ = traps.miss(7, 2500, 5, true)
-  expect traps.places.has(7)
+  expect traps.is_trap(7)
+}
+
+type Event = miss_with_lookup | free_miss | exit
+
+test "each of the four states implies the next" (events: List<(Bool, Event)>) {
+  var traps = Traps.new()
+  for step, (is_second, event) in events {
+    match event {
+      :exit => traps.leave(Int(is_second))
+      :miss_with_lookup | :free_miss =>
+        _ = traps.miss(Int(is_second), 1250, step, took_lookup: event == :miss_with_lookup)
+    }
+
+    for place in 0..2 {
+      if traps.is_held(place, step) { expect traps.is_stuck(place) }
+      if traps.is_stuck(place) { expect traps.is_trap(place) }
+      if traps.is_trap(place) { expect traps.ever_stuck.has(place) }
+    }
+  }
 }

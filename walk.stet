@@ -14,12 +14,12 @@ pub type Walk {
   // Walkers are dealt to the starts in turn.
   pub readonly start_count: Size,
 
-  // A walker holds a ticket for each link of the node that it stands on. One that finds its node
-  // held rests, with a single ticket, until that ticket is drawn.
+  // A walker has a ticket for each link of the node that it stands on, unless it's resting or has
+  // retired. One that finds its node held rests until it's next drawn.
   lottery: Lottery,
   pub readonly traps: Traps,
 }
-  claim @lottery.held.size == @trails.size
+  claim @lottery.holdings.size == @trails.size
   claim 1 <= @start_count <= @trails.size and @trails.size % @start_count == 0
 
 // A step that a walker is about to try. Its target may not have been looked up yet.
@@ -114,8 +114,20 @@ pub fn Walk.visit<Node: Key + Copy + Owned>(
   }
 
   @trails[walker].push(place)
-  links = chart.link_count(place)
-  @lottery.set(walker, if @traps.is_held(place, @steps) { min(links, 1) } else { links })
+  @give_tickets(chart, walker)
+  if @traps.is_held(place, @steps) { @rest(walker) }
+}
+
+// Gives a walker a ticket for each of its node's links, which ends any rest.
+fn Walk.give_tickets<Node: Key + Copy + Owned>(edit self, chart: Chart<Node>, walker: Int) {
+  @lottery.set(walker, chart.link_count(@place_of(walker)))
+}
+
+// A resting walker keeps just one ticket, so that it seldom gets a turn. A retired one gets none.
+fn Walk.rest(edit self, walker: Int) { @lottery.set(walker, min(@lottery.holdings[walker], 1)) }
+
+fn Walk.is_resting<Node: Key + Copy + Owned>(self, chart: Chart<Node>, walker: Int) -> Bool {
+  0 < @lottery.holdings[walker] < chart.link_count(@place_of(walker))
 }
 
 // How many moves there are to choose from.
@@ -132,12 +144,13 @@ pub fn Walk.move<Node: Key + Copy + Owned>(self, chart: Chart<Node>, choice: Int
   claim if result is some(move) { @can_try(chart, move.walker, move.target) }
 
   winner = @lottery.winner(choice)
+  if @is_resting(chart, winner.holder) { return none }
+
   neighbors = chart.listings.value_at(@place_of(winner.holder)).neighbors
-  if @lottery.held[winner.holder] < neighbors.size { return none }
   Move { walker: winner.holder, target: neighbors.key_at(winner.offset) }
 }
 
-// Spends a step on giving the chosen walker its tickets back.
+// Spends a step on ending the chosen walker's rest.
 pub fn Walk.wake<Node: Key + Copy + Owned>(edit self, chart: Chart<Node>, choice: Int) {
   require 0 <= choice < @choices(), @move(chart, choice) is none
   claim @steps == old @steps + 1
@@ -145,8 +158,7 @@ pub fn Walk.wake<Node: Key + Copy + Owned>(edit self, chart: Chart<Node>, choice
     if (old self).can_move(other) { @can_move(other) }
   }
 
-  walker = @lottery.winner(choice).holder
-  @lottery.set(walker, chart.link_count(@place_of(walker)))
+  @give_tickets(chart, @lottery.winner(choice).holder)
   @steps += 1
 }
 
@@ -192,14 +204,14 @@ pub fn Walk.step<Node: Key + Copy + Owned>(
 }
 
 // Records a try of a one-way link. A start may have a crowd on it, which mustn't each spend a
-// lookup to learn that it's a trap.
+// lookup to learn that it's stuck.
 fn Walk.miss(edit self, place: Int, links: Size, took_lookup: Bool) {
   claim every other: Int { @can_move(other) == (old self).can_move(other) }
 
-  is_new_trap = @traps.miss(place, links, @steps, took_lookup)
-  if not (is_new_trap and place < @start_count) { return }
+  is_first_time_stuck = @traps.miss(place, links, @steps, took_lookup)
+  if not (is_first_time_stuck and place < @start_count) { return }
   for walker in @walkers_from(place) {
-    if @place_of(walker) == place { @lottery.set(walker, min(@lottery.held[walker], 1)) }
+    if @place_of(walker) == place { @rest(walker) }
   }
 }
 
@@ -239,7 +251,7 @@ pub spec fn Walk.is_within_reach<Node: Key + Copy + Owned>(self, chart: Chart<No
 
 // Whether the walker is on a node with links, and hasn't retired.
 pub spec fn Walk.can_move(self, walker: Int) -> Bool {
-  0 <= walker < @lottery.held.size and @lottery.held[walker] > 0
+  0 <= walker < @lottery.holdings.size and @lottery.holdings[walker] > 0
 }
 
 // The start that a walker was dealt to.
