@@ -169,7 +169,7 @@ fn Chart.piece_from(self, start: Int, start_count: Size, edit is_reached: List<B
   var places: List<Int> = [start], done = 0, is_complete = true
   while done < places.size {
     decreases is_reached.size - is_reached.count(reached => reached) + places.size - done
-    invariant if is_new { @is_search(start, places, old is_reached, is_reached) }
+    invariant if is_new { @is_piece_so_far(start, places, old is_reached, is_reached) }
     invariant every place in places[..done] {
       every other in 0..@listings.size {
         if is_new and @links_places(place, other) { places.has(other) }
@@ -187,7 +187,7 @@ fn Chart.piece_from(self, start: Int, start_count: Size, edit is_reached: List<B
     spec node = @listings.key_at(place)
     neighbors = @listings.value_at(place).neighbors
     for neighbor in neighbors {
-      invariant if is_new { @is_search(start, places, old is_reached, is_reached) }
+      invariant if is_new { @is_piece_so_far(start, places, old is_reached, is_reached) }
       invariant found.is_prefix_of(places)
       invariant is_reached.count(reached => reached) - places.size == in_other_pieces
       invariant every other in 0..@listings.size {
@@ -223,7 +223,7 @@ fn Chart.piece_from(self, start: Int, start_count: Size, edit is_reached: List<B
   starts = places.filter(place => place < start_count)
   piece = Piece { places, starts, is_complete }
   proof if is_new {
-    @search_finds_all(start, piece.places)
+    @closed_piece_is_whole(start, piece.places)
     prove @is_piece_of(piece, start)
     prove every other in piece.starts { @is_piece_of(piece, other) } by {
       @joins_the_same(@listings.key_at(start), @listings.key_at(other))

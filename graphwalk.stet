@@ -121,10 +121,10 @@ pub unique type Survey<Node: Key + Copy + Owned> {
   internal readonly chart: Chart<Node>,
   walk: Walk,
 
-  // The step at which to look for complete pieces again.
+  // The step at which the next sweep is due.
   next_sweep: Int = 0,
 
-  // It shows whether there's more to find, each time that a limit is reached.
+  // It's only asked at a limit, whether there's more to find. `reason_to_end` says why.
   search: Search,
   request: Request<Node>? = none,
   pub readonly ending: Ending? = none,

@@ -1,6 +1,6 @@
 // Searches outward from the starts for a node that's still to be looked up. Answers never change,
 // so each call carries on from where the last one stopped, and all of them together read the chart
-// just once.
+// just once. Unlike `Chart.pieces`, it can't say which of the starts have nothing left to find.
 part proofs/search
 
 import ./chart { Chart }

@@ -33,6 +33,10 @@ fn Survey.next_request(edit self, random_below: fn(Int) -> Int) -> Request<Node>
   }
 }
 
+// A survey ends as explored when no walker is left, and it takes a sweep to retire them. But sweeps
+// are costly and rare, so the graph may have been explored since the last one. That only matters
+// at a limit, which mustn't be given as the reason then. There the search, which is cheap, says
+// whether a last sweep is called for.
 fn Survey.reason_to_end(edit self) -> Ending? {
   require @chart.listings.size >= @starts.size, @request is none
   claim if result is none {
@@ -46,14 +50,14 @@ fn Survey.reason_to_end(edit self) -> Ending? {
 
   // A sweep reads the whole chart, so the gaps between sweeps double.
   if @walk.steps >= @next_sweep {
-    @retire_finished_walkers()
+    @sweep()
     @next_sweep = 2 * @walk.steps + 1
   }
 
-  // A limit is never the reason given for a graph that's been explored. Otherwise it leaves the
-  // walkers and the sweeps alone, so that a new budget carries on as if there had been no stop.
+  // If there's more to find, a sweep here could retire some walkers early. A new budget then
+  // wouldn't carry on as if there had been no stop.
   limit = @limit_reached()
-  if limit is not none and not @search.finds_more(@chart) { @retire_finished_walkers() }
+  if limit is not none and not @search.finds_more(@chart) { @sweep() }
   if @walk.choices() == 0 { :explored } else { limit }
 }
 
@@ -68,8 +72,9 @@ fn Survey.limit_reached(self) -> Ending? {
   none
 }
 
-// A walker in a complete piece can learn nothing more, and would only use up the others' steps.
-fn Survey.retire_finished_walkers(edit self) {
+// Retires the walkers in complete pieces. They can learn nothing more, and would only use up the
+// others' steps.
+fn Survey.sweep(edit self) {
   claim if @is_explored() {
     every walker in 0..@walk.trails.size { not @walk.can_move(walker) }
   }

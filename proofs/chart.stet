@@ -94,8 +94,14 @@ proof fn Chart.reaches_all_or_none(self, start_count: Int, place: Int) {
   }
 }
 
-// A search from `start` has found only places that are joined to it, and has marked each one once.
-spec fn Chart.is_search(self, start: Int, places: [Int], before: [Bool], marks: [Bool]) -> Bool {
+// `piece_from` has gathered only places that are joined to `start`, and has marked each one once.
+spec fn Chart.is_piece_so_far(
+  self,
+  start: Int,
+  places: [Int],
+  before: [Bool],
+  marks: [Bool],
+) -> Bool {
   marks.size == @listings.size
     and before.size == @listings.size
     and places.has(start)
@@ -104,7 +110,8 @@ spec fn Chart.is_search(self, start: Int, places: [Int], before: [Bool], marks: 
     and marks.count(reached => reached) == before.count(reached => reached) + places.size
 }
 
-proof fn Chart.search_finds_all(self, start: Int, places: [Int]) {
+// Once no two-way link leads out of the places that `piece_from` has gathered, it's done.
+proof fn Chart.closed_piece_is_whole(self, start: Int, places: [Int]) {
   require places.has(start),
     @has_place(start),
     every place in places { @joins_places(start, place) }
