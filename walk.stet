@@ -114,21 +114,19 @@ pub fn Walk.visit<Node: Key + Copy + Owned>(
   }
 
   @trails[walker].push(place)
-  @give_tickets(chart, walker)
-  if @traps.is_held(place, @steps) { @rest(walker) }
+  links = chart.link_count(place)
+  if links > 0 and @traps.is_held(place, @steps) { @rest(walker) } else { @rouse(walker, links) }
 }
+
+// A resting walker has just one ticket, so that it seldom gets a turn.
+fn Walk.rest(edit self, walker: Int) { @lottery.set(walker, 1) }
 
 // Gives a walker a ticket for each of its node's links, which ends any rest.
-fn Walk.give_tickets<Node: Key + Copy + Owned>(edit self, chart: Chart<Node>, walker: Int) {
-  @lottery.set(walker, chart.link_count(@place_of(walker)))
-}
+fn Walk.rouse(edit self, walker: Int, links: Size) { @lottery.set(walker, links) }
 
-// A resting walker keeps just one ticket, so that it seldom gets a turn. A retired one gets none.
-fn Walk.rest(edit self, walker: Int) { @lottery.set(walker, min(@lottery.holdings[walker], 1)) }
+fn Walk.is_resting(self, walker: Int, links: Size) -> Bool { 0 < @lottery.holdings[walker] < links }
 
-fn Walk.is_resting<Node: Key + Copy + Owned>(self, chart: Chart<Node>, walker: Int) -> Bool {
-  0 < @lottery.holdings[walker] < chart.link_count(@place_of(walker))
-}
+fn Walk.is_retired(self, walker: Int) -> Bool { @lottery.holdings[walker] == 0 }
 
 // How many moves there are to choose from.
 pub fn Walk.choices(self) -> Int {
@@ -144,9 +142,8 @@ pub fn Walk.move<Node: Key + Copy + Owned>(self, chart: Chart<Node>, choice: Int
   claim if result is some(move) { @can_try(chart, move.walker, move.target) }
 
   winner = @lottery.winner(choice)
-  if @is_resting(chart, winner.holder) { return none }
-
   neighbors = chart.listings.value_at(@place_of(winner.holder)).neighbors
+  if @is_resting(winner.holder, neighbors.size) { return none }
   Move { walker: winner.holder, target: neighbors.key_at(winner.offset) }
 }
 
@@ -158,7 +155,8 @@ pub fn Walk.wake<Node: Key + Copy + Owned>(edit self, chart: Chart<Node>, choice
     if (old self).can_move(other) { @can_move(other) }
   }
 
-  @give_tickets(chart, @lottery.winner(choice).holder)
+  walker = @lottery.winner(choice).holder
+  @rouse(walker, chart.link_count(@place_of(walker)))
   @steps += 1
 }
 
@@ -211,7 +209,7 @@ fn Walk.miss(edit self, place: Int, links: Size, took_lookup: Bool) {
   is_first_time_stuck = @traps.miss(place, links, @steps, took_lookup)
   if not (is_first_time_stuck and place < @start_count) { return }
   for walker in @walkers_from(place) {
-    if @place_of(walker) == place { @rest(walker) }
+    if @place_of(walker) == place and not @is_retired(walker) { @rest(walker) }
   }
 }
 
