@@ -28,56 +28,53 @@ data BatchSums { matches: F64 = 0.0, links_by_say: F64 = 0.0, inverse_links: F64
 // What a count is made from. `say` is that of all the visits together.
 data Sums { batches: List<BatchSums>, say: F64 }
 
-pub fn of<Node: Key + Copy + Owned>(chart: Chart<Node>, sample: Sample) -> Count {
+// `batched` are the sample's own batches.
+pub fn of<Node: Key + Copy + Owned>(chart: Chart<Node>, sample: Sample, batched: Batches) -> Count {
   if sample.visits.is_empty() {
     return Count { nodes: 0.0, factor: luck(repeats: 0, batch_count: 0).exp() }
   }
 
-  sums = add_up(chart, sample)
-  log_margin = max(sums.disagreement(), luck(sample.repeats(), sums.batches.size))
+  sums = add_up(chart, sample, batched)
+  log_margin = max(sums.disagreement(), luck(sample.repeats(), batched.count))
   Count { nodes: sums.node_count(sample.visit_count()), factor: log_margin.exp() }
 }
 
-fn add_up<Node: Key + Copy + Owned>(chart: Chart<Node>, sample: Sample) -> Sums {
-  batched = sample.batches()
+fn add_up<Node: Key + Copy + Owned>(chart: Chart<Node>, sample: Sample, batched: Batches) -> Sums {
   var sums = Sums { batches: List.filled(batched.count, BatchSums {}), say: 0.0 }
   for row in 0..sample.visits.size {
     links = F64(chart.link_count(sample.visits.key_at(row)))
-    visits_here = sample.visits.value_at(row)
-    says = says_in(chart, sample, batched, row)
-    say_here = says.sum()
+    damping = if sample.damps_hubs { hub_damping(links) } else { 1.0 }
+    visits = batched.visits_in(row)
+    nearby = visits_nearby(chart, sample, batched, row)
+
+    var say_here = 0.0
+    for batch, count in visits { say_here += say_of(count, nearby[batch], damping) }
     sums.say += say_here
-    for batch, visits in batched.visits_in(row) {
-      say = says[batch]
+
+    // A batch's visits here match those of every other batch, as the first visit or the second.
+    visits_here = sample.visits.value_at(row)
+    for batch, count in visits {
+      if count == 0 { continue }
+      say = say_of(count, nearby[batch], damping)
       edit own = sums.batches[batch]
-      own.matches += say * F64(visits_here - visits) + F64(visits) * (say_here - say)
+      own.matches += say * F64(visits_here - count) + F64(count) * (say_here - say)
       own.links_by_say += say * links
-      own.inverse_links += F64(visits) / links
+      own.inverse_links += F64(count) / links
     }
   }
 
   sums
 }
 
-// The say of each batch's visits to one place, all together. It's lowered by the square of two
-// things, since the matches at a place go by the square of its visits.
-fn says_in<Node: Key + Copy + Owned>(
-  chart: Chart<Node>,
-  sample: Sample,
-  batched: Batches,
-  row: Int,
-) -> List<F64> {
-  nearby = visits_nearby(chart, sample, batched, row)
-  links = chart.link_count(sample.visits.key_at(row))
-  damping = if sample.damps_hubs { hub_damping(links) } else { 1.0 }
-  List.filled_by(batched.count, batch => {
-    F64(batched.visits_in(row)[batch]) * (damping / lingering(nearby[batch])).powi(2)
-  })
+// The say of one batch's visits to a place, all together. It's lowered for a hub and for
+// lingering, by the square of each, since the matches at a place go by the square of its visits.
+fn say_of(visits: Int, nearby: Int, damping: F64) -> F64 {
+  if visits == 0 { 0.0 } else { F64(visits) * (damping / lingering(nearby)).powi(2) }
 }
 
 // Hubs draw the most visits, and so have most of the matches. That's only safe if they get their
 // full part of the visits, which a trap doesn't. So this leaves a hub the matches of a lesser node.
-fn hub_damping(links: Size) -> F64 { min(most_undamped_links / F64(links), 1.0) }
+fn hub_damping(links: F64) -> F64 { min(most_undamped_links / links, 1.0) }
 
 // How many times longer a batch stayed around a place than it takes to pass through. Where walkers
 // linger, as in a dense family, two of them seldom meet, but then match many times. Dividing by

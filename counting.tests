@@ -35,7 +35,7 @@ test "the node count is what going through every pair of visits gives" (teams: L
     ratios / max(matches, 2.0 * all_say / F64(visits.size))
   }
 
-  expect of(staircase(), sample).nodes.is_near(nodes, 1e-9)
+  expect of(staircase(), sample, batched).nodes.is_near(nodes, 1e-9)
 }
 
 test "damping hubs doesn't skew the node count, if visits are in proportion to link counts" {
@@ -46,5 +46,5 @@ test "damping hubs doesn't skew the node count, if visits are in proportion to l
 
   var sample = Sample.new(damps_hubs: each(false, true))
   for _ in 0..2 { sample.add(chart, visits) }
-  expect of(chart, sample).nodes.is_near(4.0, 1e-9)
+  expect of(chart, sample, sample.batches()).nodes.is_near(4.0, 1e-9)
 }

@@ -1,4 +1,5 @@
 // What the walkers have found out about a region that isn't explored.
+import ./batches { Batches }
 import ./chart { Chart }
 import ./counting { Count }
 import ./sample { Sample }
@@ -7,6 +8,7 @@ import ./walk { Walk }
 
 pub data Measurement {
   sample: Sample,
+  batched: Batches,
 
   // What the sample says of the region's size.
   count: Count,
@@ -25,9 +27,10 @@ pub fn of<Node: Key + Copy + Owned>(
   claim identical(result.sample, old sample)
   claim every place in result.traps { places.has(place) }
 
-  count = counting.of(chart, sample)
+  batched = sample.batches()
+  count = counting.of(chart, sample, batched)
   traps = Set.of(places.filter(place => walk.traps.is_trap(place)))
-  Measurement { sample, count, traps }
+  Measurement { sample, batched, count, traps }
 }
 
 // Divides `total` among the visited nodes, which come first and in the sample's order, and the

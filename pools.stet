@@ -64,7 +64,7 @@ fn rough_count<Node: Key + Copy + Owned>(
   per_visit = measured.count.nodes / F64(max(measured.sample.visit_count(), 1))
   pieces.sum(piece => {
     own = trails.sample_by_quarters(chart, walk, piece.starts)
-    nodes = counting.of(chart, own).nodes
+    nodes = counting.of(chart, own, own.batches()).nodes
     if own.repeats() > 0 { return nodes }
     max(nodes, per_visit * F64(own.visit_count()))
   })

@@ -80,7 +80,7 @@ pub fn of<Node: Key + Copy + Owned>(
       } else {
         nodes * factor
       },
-      tally: tally.of(chart, weighted[..sample.visits.size], sample.batches()),
+      tally: tally.of(chart, weighted[..sample.visits.size], measured.batched),
       warm_up: tally.of(
         chart,
         dropped.weighted_nodes(chart, dropped.part_beside(sample)),

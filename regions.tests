@@ -1,4 +1,3 @@
-import ./counting
 import ./sample { Sample }
 
 // Each node has one link, so every visit has the same weight.
@@ -76,8 +75,9 @@ fn sampled(chart: Chart<Int>, first: Int, repeats: Int, known: Size) -> Region {
   var sample = Sample.new()
   sample.add(chart, List.filled_by(10, i => first + i))
   sample.add(chart, List.filled_by(10, i => first + 10 - repeats + i))
-  measured = Measurement { sample, count: counting.of(chart, sample), traps: Set() }
-  Region { places: List.filled_by(known, i => first + i), start_count: 2, kind: :alone(measured) }
+  places = List.filled_by(known, i => first + i)
+  measured = measurement.of(chart, Walk.new(2, 2), sample, places)
+  Region { places, start_count: 2, kind: :alone(measured) }
 }
 
 // Their sizes are a count of 10, an estimate of 50, and an estimate of 20 where 40 were seen.
