@@ -1,4 +1,4 @@
-// Measures how often the ranges hold the truth, and prints README.md's table and its islands.
+// Measures how often the ranges hold the truth, and prints RATES.md's table and its separate parts.
 import graphwalk { Range, Report }
 import random
 import /tests/helpers/archipelagos
