@@ -215,4 +215,4 @@ The proofs also leave these jobs to the tests:
 - counting a step for each random number, and choosing which failure a refused budget gives
 - the options' defaults, the number of walkers, and the order in which the starts are looked up
 
-NOTES.md has the finer rules.
+NOTES.md has the finer rules, and AGENTS.md shows a programmer around the code.
