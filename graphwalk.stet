@@ -320,9 +320,13 @@ pub fn Survey.answer(edit self, node: Node, neighbors: [Node], traits: [Text] = 
 
 // Can be called at any time, and takes time in proportion to the links and steps so far.
 pub fn Survey.report(self) -> Report<Node> {
-  claim @has_true_links(result) and @has_true_counts(result)
-  claim @has_due_size(result) and @has_reachable_shares(result)
-  claim @has_own_ranges(result) and @has_true_cautions(result)
+  claim @has_true_links(result)
+  claim @has_true_counts(result)
+  claim @has_due_size(result)
+  claim @has_reachable_shares(result)
+  claim @has_own_ranges(result)
+  claim has_sound_size_range(result)
+  claim @has_true_cautions(result)
 
   // These are about what the results are made from.
   claim before regions.total_size(counted, min_repeats) { @can_be_sized(counted, min_repeats) }

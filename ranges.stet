@@ -55,6 +55,10 @@ pub fn of<Node: Key + Copy + Owned>(
       == (size is :estimated(_) and regions.any(region => region.has_few_starts()))
   }
 
+  claim if result.size is some(range) {
+    if size is :exact(count) { range.low == F64(count) } else { not (range.low < F64(nodes_known)) }
+  }
+
   all_nodes = regions.sum(region => region.node_count())
   all_starts = regions.sum(region => region.start_count)
   var weight = 0.0, doubts = List<Doubt>()

@@ -66,10 +66,14 @@ spec fn Survey.has_own_ranges(self, report: Report<Node>) -> Bool {
   identical(given.estimates, found)
     and given.doubts.is_empty() == @is_explored()
     and (given.size is none) == (report.size is :withheld)
-    and if given.size is some(range) {
-      (range.high is none) == report.cautions.has(:few_starts)
-        and not (range.low < F64(report.nodes_known))
-    }
+}
+
+// The size's range starts no lower than the nodes known, and lacks a top just when starts are few.
+spec fn has_sound_size_range<Node: Key + Copy + Owned>(report: Report<Node>) -> Bool {
+  given = report.ranges else return true
+  range = given.size else return true
+  (range.high is none) == report.cautions.has(:few_starts)
+    and not (range.low < F64(report.nodes_known))
 }
 
 // The cautions are the true ones, once each and in order.
